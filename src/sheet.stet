@@ -1,0 +1,108 @@
+// A spreadsheet as its author meant it: labels, inputs that the player may edit, and totals.
+import ./formula { Address, Formula, Numbers }
+
+// What a number measures. An input may be set to any whole number from 0 to `most`.
+pub table Unit | most: Int | prefix: Str | suffix: Str {
+  count        | 99        | ""          | ""
+  dollars      | 999       | "$"         | ""
+  percent      | 100       | ""          | "%"
+}
+
+pub fn Unit.format(self, number: Int) -> Text {
+  sign = if number < 0 { "-" } else { "" }
+  "{sign}{@prefix}{number.abs().with_commas()}{@suffix}"
+}
+
+pub data Label { at: Address, text: Text }
+
+pub data Input {
+  at: Address,
+  name: Text,
+  unit: Unit,
+  is_setting: Bool,  // It applies to the whole sheet, as a tax rate does, and not to one line.
+}
+
+// A cell with a formula. It's always an amount of money.
+pub data Total {
+  at: Address,
+  name: Text,
+  meaning: Text,  // What the formula is meant to do, in words.
+  formula: Formula,
+}
+
+// Sets the input at `at` to a new number.
+pub data Edit { at: Address, number: Int }
+
+// A wrong formula that stands in for the one at `at`.
+pub data Mistake { at: Address, formula: Formula }
+
+pub data Sheet {
+  title: Text,
+  labels: List<Label>,
+  inputs: List<Input>,
+  totals: List<Total>,  // A total reads only inputs and the totals before it.
+  opening: Numbers,     // The inputs' numbers before any edit.
+}
+
+pub fn Sheet.input_at(self, at: Address) -> Input? { @inputs.first_where(input => input.at == at) }
+
+pub fn Sheet.total_at(self, at: Address) -> Total? { @totals.first_where(total => total.at == at) }
+
+// The unit of the number at `at`, or none if the cell has no number.
+pub fn Sheet.unit_at(self, at: Address) -> Unit? {
+  if @total_at(at) is not none { :dollars } else { @input_at(at)?.unit }
+}
+
+pub fn Sheet.permits(self, change: Edit) -> Bool {
+  @input_at(change.at) is some(input) and 0 <= change.number <= input.unit.most
+}
+
+pub fn edited(inputs: Numbers, change: Edit) -> Numbers {
+  var numbers = inputs
+  numbers.set(change.at, change.number)
+  numbers
+}
+
+// Every number that the sheet shows for these inputs, with or without a mistake in it.
+pub fn Sheet.calculate(self, inputs: Numbers, mistake: Mistake?) -> Numbers {
+  var numbers = inputs
+  for total in @totals {
+    number = if mistake is some(wrong) and wrong.at == total.at {
+      wrong.formula.value(numbers)
+    } else {
+      total.formula.value(numbers)
+    }
+
+    numbers.set(total.at, number)
+  }
+
+  numbers
+}
+
+// The totals whose numbers differ between two calculations, in the order that they're worked out.
+pub fn Sheet.differences(self, one: Numbers, other: Numbers) -> List<Address> {
+  @totals.map(total => total.at).filter(at => one.get(at) != other.get(at))
+}
+
+// Puts a sheet together one cell at a time.
+pub fn Sheet.new(title: Str) -> Sheet {
+  Sheet { title, labels: [], inputs: [], totals: [], opening: Numbers.new() }
+}
+
+pub fn Sheet.add_label(edit self, at: Address, text: Str) { @labels.push(Label { at, text }) }
+
+pub fn Sheet.add_input(
+  edit self,
+  at: Address,
+  name: Str,
+  unit: Unit,
+  number: Int,
+  is_setting: Bool = false,
+) {
+  @inputs.push(Input { at, name, unit, is_setting })
+  @opening.set(at, number)
+}
+
+pub fn Sheet.add_total(edit self, at: Address, name: Str, meaning: Str, take formula: Formula) {
+  @totals.push(Total { at, name, meaning, formula })
+}
