@@ -52,7 +52,7 @@ fn with_labels(title: Str, headings: [Str], rows: [Text]) -> Sheet {
   sheet
 }
 
-pub fn order_form(edit rng: random.Rng) -> Sheet {
+fn order_form(edit rng: random.Rng) -> Sheet {
   shop = pick(edit rng, shops)
   items = rng.sample(shop.items, 5)
   var sheet = with_labels(
@@ -88,4 +88,126 @@ pub fn order_form(edit rng: random.Rng) -> Sheet {
   sheet.add_total(address("D10"), "Tax", "net × tax rate, rounded", tax)
   sheet.add_total(address("D11"), "Total", "net + tax", :plus(cell("D9"), cell("D10")))
   sheet
+}
+
+const spenders: List<Theme> = [
+  theme("Flat 3B", "Groceries,Heating,Transit,Repairs,Takeout,Laundry,Cinema"),
+  theme("Chess Club", "Room hire,Trophies,Snacks,Travel,Printing,Coaching"),
+  theme("Radio Lowtide", "Records,Cables,Coffee,Posters,Repairs,Postage"),
+  theme("Otter Rescue", "Fish,Bedding,Vet bills,Fuel,Towels,Leaflets"),
+]
+
+const quarters: List<List<Text>> = [
+  ["Jan", "Feb", "Mar"],
+  ["Apr", "May", "Jun"],
+  ["Jul", "Aug", "Sep"],
+  ["Oct", "Nov", "Dec"],
+]
+
+// Spending by row and month. Two rows skip a month, and the other two come to the same total.
+fn monthly_spending(edit rng: random.Rng) -> List<List<Int>> {
+  var rows = List.filled_by(3, _ => different_numbers(edit rng, 3, 20, 200, step: 10))
+  for row in 0..2 { rows[row][either_end(edit rng, 3)] = 0 }
+
+  var twin = copy rows[2]
+  twin[0] += 10
+  twin[1] -= 10
+  rng.shuffle(edit twin)
+  rows.push(twin)
+  rng.shuffle(edit rows)
+  rows
+}
+
+fn quarterly_budget(edit rng: random.Rng) -> Sheet {
+  spender = pick(edit rng, spenders)
+  months = pick(edit rng, quarters)
+  spending = monthly_spending(edit rng)
+  items = rng.sample(spender.items, spending.size)
+  var sheet = with_labels(
+    "Quarterly budget: {spender.owner}",
+    ["Category", months[0], months[1], months[2], "Spent", "Budget", "Left"],
+    items + ["Total"],
+  )
+
+  for i, item in items {
+    row = i + 2
+    for m, month in months {
+      sheet.add_input(Address { column: m + 1, row }, "{item}, {month}", :dollars, spending[i][m])
+    }
+
+    budget = spending[i].sum().round_up(50) + 50 * rng.between(1, 4)
+    sheet.add_input(address("F{row}"), "{item}, budget", :dollars, budget)
+
+    spent = Formula.sum(address("B{row}"), address("D{row}"))
+    left = Formula.minus(cell("F{row}"), cell("E{row}"))
+    sheet.add_total(address("E{row}"), "{item}, spent", "the sum of this row's months", spent)
+    sheet.add_total(address("G{row}"), "{item}, left", "this row's budget − spent", left)
+  }
+
+  for i, name in months + ["spent", "budget"] {
+    column = i + 1
+    above = Formula.sum(Address { column, row: 2 }, Address { column, row: 5 })
+    sheet.add_total(Address { column, row: 6 }, "Total, {name}", "the sum of this column", above)
+  }
+
+  left = Formula.minus(cell("F6"), cell("E6"))
+  sheet.add_total(address("G6"), "Total, left", "total budget − total spent", left)
+  sheet
+}
+
+const events: List<Theme> = [
+  theme("Harvest Dance", "Barn,Supper,Fiddlers,Cider,Lanterns,Cleaning"),
+  theme("Murder Mystery Night", "Manor,Dinner,Actors,Costumes,Clue cards,Coach"),
+  theme("Stargazing Trip", "Minibus,Cocoa,Telescopes,Campsite,Guide,Blankets"),
+  theme("Robot Fair", "Hall,Lunch,Badges,Batteries,Prizes,Tables"),
+]
+
+fn event_budget(edit rng: random.Rng) -> Sheet {
+  event = pick(edit rng, events)
+  items = rng.sample(event.items, 4)
+  var sheet = with_labels(
+    "Event budget: {event.owner}",
+    ["Item", "Flat fee", "Per guest", "Amount"],
+    items + ["Total cost", "Guests", "Tickets", "Sponsor", "Balance"],
+  )
+
+  var fees = different_numbers(edit rng, items.size, 20, 200, step: 10)
+  var rates = different_numbers(edit rng, items.size, 1, 9)
+  rates[rng.below(items.size)] = 0
+  repeat_one(edit rng, edit fees)
+  if rng.chance(0.5) { repeat_one(edit rng, edit rates) }
+  if rng.chance(0.5) {
+    unused = either_end(edit rng, items.size)
+    (fees[unused], rates[unused]) = (0, 0)
+  }
+
+  for i, item in items {
+    row = i + 2
+    sheet.add_input(address("B{row}"), "{item}, flat fee", :dollars, fees[i])
+    sheet.add_input(address("C{row}"), "{item}, per guest", :dollars, rates[i])
+    cost = Formula.plus(cell("B{row}"), :times(cell("C{row}"), cell("B7")))
+    sheet.add_total(address("D{row}"), "{item}, cost", "flat fee + per guest × guests", cost)
+  }
+
+  sheet.add_input(address("B7"), "Guests", :count, 10 * rng.between(2, 6), is_setting: true)
+  sheet.add_input(address("C8"), "Ticket price", :dollars, 5 * rng.between(4, 7))
+  sheet.add_input(address("D9"), "Sponsor's gift", :dollars, pick(edit rng, [0, 100, 250]))
+
+  costs = Formula.sum(address("D2"), address("D5"))
+  sales = Formula.times(cell("C8"), cell("B7"))
+  balance = Formula.minus(:plus(cell("D8"), cell("D9")), cell("D6"))
+  sheet.add_total(address("D6"), "Total cost", "the sum of the costs", costs)
+  sheet.add_total(address("D8"), "Ticket sales", "ticket price × guests", sales)
+  sheet.add_total(address("D10"), "Balance", "ticket sales + sponsor − total cost", balance)
+  sheet
+}
+
+pub type Form = order_form | quarterly_budget | event_budget
+
+pub fn Form.generate(self, edit rng: random.Rng) -> Sheet {
+  match self {
+    :order_form => order_form(edit rng)
+    :quarterly_budget => quarterly_budget(edit rng)
+    :event_budget => event_budget(edit rng)
+  }
 }

@@ -14,7 +14,9 @@ fn scrambled(sheet: Sheet, edit rng: random.Rng) -> Numbers {
 
 fn Numbers.at(self, name: Str) -> Int { @number(address(name)) }
 
-fn expect_well_formed(sheet: Sheet) {
+test "no two cells overlap, and each input opens within its range" (form: Form, seed: u32) {
+  var rng = random.new(seed)
+  sheet = form.generate(edit rng)
   cells = sheet.labels.map(label => label.at)
     + sheet.inputs.map(input => input.at)
     + sheet.totals.map(total => total.at)
@@ -27,10 +29,7 @@ fn expect_well_formed(sheet: Sheet) {
 
 test "an order form adds up" (seed: u32) {
   var rng = random.new(seed)
-  sheet = order_form(edit rng)
-  expect_well_formed(sheet)
-
-  shown = scrambled(sheet, edit rng)
+  shown = scrambled(order_form(edit rng), edit rng)
   var subtotal = 0
   for row in 2..=6 {
     expect shown.at("D{row}") == shown.at("B{row}") * shown.at("C{row}")
@@ -42,4 +41,31 @@ test "an order form adds up" (seed: u32) {
   tax = (net * shown.at("C10") + 50) / 100
   expect [7, 8, 9, 10, 11].map(row => shown.at("D{row}"))
     == [subtotal, discount, net, tax, net + tax]
+}
+
+test "a quarterly budget adds up" (seed: u32) {
+  var rng = random.new(seed)
+  shown = scrambled(quarterly_budget(edit rng), edit rng)
+  for row in 2..=6 {
+    expect shown.at("E{row}") == shown.at("B{row}") + shown.at("C{row}") + shown.at("D{row}")
+    expect shown.at("G{row}") == shown.at("F{row}") - shown.at("E{row}")
+  }
+
+  for column in "BCDEFG".chars {
+    expect shown.at("{column}6") == [2, 3, 4, 5].sum(row => shown.at("{column}{row}"))
+  }
+}
+
+test "an event budget adds up" (seed: u32) {
+  var rng = random.new(seed)
+  shown = scrambled(event_budget(edit rng), edit rng)
+  guests = shown.at("B7")
+  var cost = 0
+  for row in 2..=5 {
+    expect shown.at("D{row}") == shown.at("B{row}") + shown.at("C{row}") * guests
+    cost += shown.at("D{row}")
+  }
+
+  sales = shown.at("C8") * guests
+  expect [6, 8, 10].map(row => shown.at("D{row}")) == [cost, sales, sales + shown.at("D9") - cost]
 }
