@@ -1,6 +1,8 @@
 // What several modules' tests share.
 import ./formula { Address, Formula, address }
+import ./puzzle { Puzzle, plant }
 import ./sheet { Edit, Sheet }
+import ./suspects { Suspect }
 
 pub fn cell(name: Str) -> Formula { :cell(address(name)) }
 
@@ -38,4 +40,17 @@ pub fn small_order() -> Sheet {
   sheet.add_total(address("D6"), "Discount", "rate × subtotal", :percent(cell("D5"), cell("C6")))
   sheet.add_total(address("D7"), "Total", "subtotal − discount", :minus(cell("D5"), cell("D6")))
   sheet
+}
+
+// The small order, with the suspect planted that reads like "D5 =SUM(D2:D3)". It allows four edits.
+pub fn small_puzzle(culprit: Str) -> Puzzle {
+  puzzle = plant(small_order(), suspects => {
+    suspects.find_where(suspect => short_name(suspect) == culprit) else panic("no {culprit}")
+  })
+
+  puzzle else panic("the small order has no solution")
+}
+
+pub fn short_name(suspect: Suspect) -> Text {
+  "{suspect.mistake.at} {suspect.mistake.formula.written()}"
 }
