@@ -1,0 +1,50 @@
+// A round in progress: the player's edits, and what the sheet showed after each.
+import ./formula { Numbers }
+import ./puzzle { Puzzle }
+import ./sheet { Edit, edited }
+
+pub data Experiment {
+  change: Edit,
+  inputs: Numbers,  // All of the inputs, since each edit stays in place.
+  seen: Numbers,
+}
+
+pub type Round { pub readonly puzzle: Puzzle, pub readonly experiments: List<Experiment> }
+
+pub type Refusal = no_edits_left | not_permitted | unchanged
+
+pub fn Round.new(take puzzle: Puzzle) -> Round { Round { puzzle, experiments: [] } }
+
+pub fn Round.edits_left(self) -> Int { @puzzle.edit_limit() - @experiments.size }
+
+pub fn Round.inputs(self) -> Numbers { @experiments.last()?.inputs else @puzzle.sheet.opening }
+
+// The numbers that were on the screen after this many edits.
+pub fn Round.seen_after(self, edits: Size) -> Numbers {
+  if edits == 0 { @puzzle.shows(@puzzle.sheet.opening) } else { @experiments[edits - 1].seen }
+}
+
+pub fn Round.shown(self) -> Numbers { @seen_after(@experiments.size) }
+
+fn Round.refusal(self, change: Edit) -> Refusal? {
+  if @edits_left() == 0 { return :no_edits_left }
+  if not @puzzle.sheet.permits(change) { return :not_permitted }
+  if @inputs().get(change.at) == change.number { return :unchanged }
+  none
+}
+
+pub fn Round.make_edit(edit self, change: Edit) {
+  if @refusal(change) is some(reason) { fail reason }
+  inputs = edited(@inputs(), change)
+  @experiments.push(Experiment { change, inputs, seen: @puzzle.shows(inputs) })
+}
+
+// The round as it would have gone with the puzzle's own solution.
+pub fn played_by_the_book(take puzzle: Puzzle) -> Round {
+  var round = Round.new(puzzle)
+  for change in copy round.puzzle.solution {
+    round.make_edit(change) catch reason { panic("the solution's edit was refused: {reason}") }
+  }
+
+  round
+}
