@@ -48,6 +48,17 @@ pub fn Sheet.input_at(self, at: Address) -> Input? { @inputs.first_where(input =
 
 pub fn Sheet.total_at(self, at: Address) -> Total? { @totals.first_where(total => total.at == at) }
 
+// The sheet's bottom right cell. Every column has a heading, and every row has a name.
+pub fn Sheet.corner(self) -> Address {
+  var corner = Address { column: 0, row: 1 }
+  for label in @labels {
+    corner.column = max(corner.column, label.at.column)
+    corner.row = max(corner.row, label.at.row)
+  }
+
+  corner
+}
+
 // The unit of the number at `at`, or none if the cell has no number.
 pub fn Sheet.unit_at(self, at: Address) -> Unit? {
   if @total_at(at) is not none { :dollars } else { @input_at(at)?.unit }
@@ -64,7 +75,7 @@ pub fn edited(inputs: Numbers, change: Edit) -> Numbers {
 }
 
 // Every number that the sheet shows for these inputs, with or without a mistake in it.
-pub fn Sheet.calculate(self, inputs: Numbers, mistake: Mistake?) -> Numbers {
+pub fn Sheet.calculate(self, inputs: Numbers, mistake: read Mistake?) -> Numbers {
   var numbers = inputs
   for total in @totals {
     number = if mistake is some(wrong) and wrong.at == total.at {

@@ -26,7 +26,7 @@ pub fn solves(sheet: Sheet, suspects: [Suspect], edits: [Edit]) -> Bool {
   })
 }
 
-fn tells_apart(sheet: Sheet, steps: [Numbers], one: Mistake?, other: Mistake?) -> Bool {
+fn tells_apart(sheet: Sheet, steps: [Numbers], one: read Mistake?, other: read Mistake?) -> Bool {
   steps.any(inputs => sheet.calculate(inputs, one) != sheet.calculate(inputs, other))
 }
 
