@@ -1,8 +1,16 @@
 // Where the player works on a round: the cursor, and whatever they're in the middle of doing.
 import ./formula { Address }
-import ./round { Round }
+import ./round { Refusal, Round }
+import ./sheet { Edit }
 
-pub type Desk { pub readonly round: Round, pub readonly cursor: Address }
+pub type Task = browsing | typing(digits: Text)
+
+pub type Desk {
+  pub readonly round: Round,
+  pub readonly cursor: Address,
+  pub readonly task: Task = :browsing,
+  pub readonly complaint: Text? = none,  // Why the last key did nothing.
+}
 
 // The cursor stays out of the headings and the rows' names.
 const home = Address { column: 1, row: 2 }
@@ -17,9 +25,65 @@ pub table Direction | columns: Int | rows: Int {
 }
 
 pub fn Desk.move(edit self, direction: Direction) {
+  @complaint = none
   corner = @round.puzzle.sheet.corner()
   @cursor = Address {
     column: (@cursor.column + direction.columns).clamp(home.column, corner.column),
     row: (@cursor.row + direction.rows).clamp(home.row, corner.row),
+  }
+}
+
+// This is more than any input takes, and keeps what's typed inside its cell.
+const most_digits = 6
+
+// Starts to type a new number for the cell under the cursor, if it can be edited.
+pub fn Desk.start_typing(edit self) {
+  @complaint = if @round.edits_left() == 0 {
+    @explain(:no_edits_left)
+  } else if @round.puzzle.sheet.input_at(@cursor) is none {
+    @explain(:not_permitted)
+  } else {
+    none
+  }
+
+  if @complaint is none { @task = :typing("") }
+}
+
+pub fn Desk.type_digit(edit self, digit: Char) {
+  if @task is :browsing { @start_typing() }
+  if edit @task is :typing(digits) and digits.size < most_digits {
+    digits.push_char(digit)
+    @complaint = none
+  }
+}
+
+pub fn Desk.erase_digit(edit self) {
+  @complaint = none
+  if edit @task is :typing(digits) { _ = digits.pop() }
+}
+
+pub fn Desk.cancel(edit self) { (@task, @complaint) = (:browsing, none) }
+
+// Makes the edit that was typed. If it's refused, the player can type another number.
+pub fn Desk.enter_number(edit self) {
+  :typing(digits) = @task else return
+  number = digits.to_int() else return @cancel()  // Nothing was typed.
+  @round.make_edit(Edit { at: @cursor, number }) catch reason {
+    (@task, @complaint) = (:typing(""), @explain(reason))
+    return
+  }
+
+  @cancel()
+}
+
+fn Desk.explain(self, reason: Refusal) -> Text {
+  match reason {
+    :no_edits_left => "You have no edits left. It's time to accuse a formula."
+    :unchanged => "It has that number already."
+    :not_permitted => if @round.puzzle.sheet.input_at(@cursor) is some(input) {
+      "It has to be from {input.unit.range()}."
+    } else {
+      "Only an input can be edited."
+    }
   }
 }

@@ -5,12 +5,16 @@ import ./desk { Desk, Direction }
 import ./formula { Address }
 import ./grid { Cell }
 import ./look { run }
+import ./notebook
 
 pub fn show(edit desk: Desk) {
   look.line(formula_bar(desk))
   grid.show(desk.round.puzzle.sheet, at => draw_cell(desk, at))
-  ui.spacer()
-  browse(edit desk)
+  notebook.show(desk.round)
+  match desk.task {
+    :browsing => browse(edit desk)
+    :typing(_) => type_number(edit desk)
+  }
 }
 
 table keys_for(direction: Direction) -> [Key; 2] {
@@ -21,14 +25,30 @@ table keys_for(direction: Direction) -> [Key; 2] {
 }
 
 fn browse(edit desk: Desk) {
-  look.key_hints([("arrows", "move"), ("q", "quit")])
+  look.key_hints([("arrows", "move"), ("0-9", "edit an input"), ("q", "quit")])
   for direction in Direction.all {
     for key in keys_for(direction) {
       if ui.is_pressed(key) { desk.move(direction) }
     }
   }
 
+  read_digits(edit desk)
+  if ui.is_pressed(:enter) { desk.start_typing() }
   if ui.is_pressed(:char('q')) { ui.quit() }
+}
+
+fn type_number(edit desk: Desk) {
+  look.key_hints([("0-9", "type a number"), ("Enter", "spend an edit"), ("Esc", "cancel")])
+  read_digits(edit desk)
+  if ui.is_pressed(:backspace) { desk.erase_digit() }
+  if ui.is_pressed(:enter) { desk.enter_number() }
+  if ui.is_pressed(:escape) { desk.cancel() }
+}
+
+fn read_digits(edit desk: Desk) {
+  for digit in "0123456789".chars {
+    if ui.is_pressed(:char(digit)) { desk.type_digit(digit) }
+  }
 }
 
 // Describes the cell under the cursor. For a total, that's what it should do, and never its
@@ -36,9 +56,11 @@ fn browse(edit desk: Desk) {
 fn formula_bar(desk: Desk) -> List<Run> {
   sheet = desk.round.puzzle.sheet
   var runs: List<Run> = [run(" {desk.cursor}".pad_end(5), look.strong)]
-  if sheet.input_at(desk.cursor) is some(input) {
-    range = "{input.unit.format(0)} to {input.unit.format(input.unit.most)}"
-    runs.append([run(input.name, look.editable), run("  an input, from {range}", look.muted)])
+  if desk.complaint is some(complaint) {
+    runs.push(run(complaint, look.bad))
+  } else if sheet.input_at(desk.cursor) is some(input) {
+    runs.push(run(input.name, look.editable))
+    runs.push(run("  an input, from {input.unit.range()}", look.muted))
   } else if sheet.total_at(desk.cursor) is some(total) {
     runs.append([run(total.name), run("  should be ", look.muted), run(total.meaning)])
   }
@@ -47,8 +69,26 @@ fn formula_bar(desk: Desk) -> List<Run> {
 }
 
 fn draw_cell(desk: Desk, at: Address) -> Cell {
-  sheet = desk.round.puzzle.sheet
-  text = sheet.unit_at(at).map(unit => unit.format(desk.round.shown().number(at))) else ""
-  style = if sheet.input_at(at) is none { look.plain } else { look.editable }
-  Cell { run: run(text, Style { ..style, reverse: at == desk.cursor }) }
+  is_selected = at == desk.cursor
+  if is_selected and desk.task is :typing(digits) {
+    return Cell { run: run("{digits}_", Style { ..look.moved, reverse: true }) }
+  }
+
+  round = desk.round
+  sheet = round.puzzle.sheet
+  unit = sheet.unit_at(at) else return Cell { run: run("", Style { reverse: is_selected }) }
+  number = round.shown().number(at)
+  before = round.seen_after(max(round.experiments.size - 1, 0)).number(at)
+  style = if sheet.input_at(at) is not none {
+    look.editable
+  } else if number != before {
+    look.moved
+  } else {
+    look.plain
+  }
+
+  Cell {
+    run: run(unit.format(number), Style { ..style, reverse: is_selected }),
+    mark: if number > before { "▲" } else if number < before { "▼" } else { " " },
+  }
 }

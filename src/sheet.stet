@@ -13,6 +13,8 @@ pub fn Unit.format(self, number: Int) -> Text {
   "{sign}{@prefix}{number.abs().with_commas()}{@suffix}"
 }
 
+pub fn Unit.range(self) -> Text { "{@format(0)} to {@format(@most)}" }
+
 pub data Label { at: Address, text: Text }
 
 pub data Input {

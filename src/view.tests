@@ -19,7 +19,10 @@ fn small_game(culprit: Str = "D5 =SUM(D2:D3)") -> App {
 // The lines of the small game's screen after these keys, with single spaces between their words.
 fn lines_after(keys: Str) -> List<Text> {
   var app = small_game()
-  frame_after(edit app, keys).text().lines().map(line => line.words().list().join(" "))
+  frame_after(edit app, keys)
+    .text()
+    .lines()
+    .map(line => line.replace("\u{a0}", " ").words().list().join(" "))
 }
 
 test "the sheet is drawn with its numbers" {
@@ -45,6 +48,48 @@ test "a total says what it should be, and hides its formula" {
 test "the cursor stops at the edges of the numbers" {
   expect lines_after("hhkk")[1].starts_with("B2 ")
   expect lines_after("llllllllljjjjjjjjjjjj")[1].starts_with("D7 ")
+}
+
+test "an edit marks the numbers that moved, and goes in the notebook" {
+  expect lines_after("2\r")[4..12] == [
+    "2 Pens 2▼ $10 $20▼",
+    "3 Ink 4 $15 $60",
+    "4 Tape 0 $3 $0",
+    "5 Subtotal $80▼",
+    "6 Discount 0% $0",
+    "7 Total $80▼",
+    "Notebook ○●●● 3 edits left",
+    "1 B2 4 → 2 D2 -20 D5 -20 D7 -20",
+  ]
+}
+
+test "the notebook keeps earlier edits, and says if nothing moved" {
+  expect lines_after("ljj8\rh5\r")[11..13] == ["1 C4 $3 → $8 no total moved", "2 B4 0 → 5 D4 +40"]
+}
+
+test "a number can be corrected or abandoned as it's typed" {
+  expect lines_after("\r12")[4] == "2 Pens 12_ $10 $40"
+  expect lines_after("12\x7f5\r")[11].starts_with("1 B2 4 → 15 ")
+  expect lines_after("12\x1b") == lines_after("")
+  expect lines_after("\r\r") == lines_after("")
+}
+
+test "a refused edit says why, and costs nothing" {
+  (keys, complaint) = each(
+    ("100\r", "B2 It has to be from 0 to 99."),
+    ("99999999999999999999999\r", "B2 It has to be from 0 to 99."),
+    ("04\r", "B2 It has that number already."),
+    ("ll5", "D2 Only an input can be edited."),
+    ("jjj\r", "B5 Only an input can be edited."),
+  )
+
+  expect lines_after(keys)[1] == complaint
+  expect lines_after(keys)[10] == "Notebook ●●●● 4 edits left"
+}
+
+test "the edits run out" {
+  lines = lines_after("5\r6\r7\r8\r9\r")
+  expect lines[1].contains("You have no edits left") and lines[4].starts_with("2 Pens 8▲")
 }
 
 test "any screen size can be drawn" (number: CaseNumber, columns: u8, rows: u8) {
