@@ -1,10 +1,36 @@
 // The state of the whole game. This module knows nothing about the screen.
 import ./desk { Desk }
 import ./puzzle { CaseNumber, generate }
+import ./review { Review, accuse }
 import ./round { Round }
+import ./suspects { Answer }
 
-pub data App { case_number: CaseNumber, desk: Desk }
+pub type Phase = playing(Desk) | reviewing(Review)
+
+pub data App { case_number: CaseNumber, phase: Phase, played: Size = 0, solved: Size = 0 }
+
+fn open_case(number: CaseNumber) -> Phase { :playing(Desk.new(Round.new(generate(number)))) }
 
 pub fn App.new(case_number: CaseNumber) -> App {
-  App { case_number, desk: Desk.new(Round.new(generate(case_number))) }
+  App { case_number, phase: open_case(case_number) }
+}
+
+pub fn App.round(self) -> read Round {
+  match @phase {
+    :playing(desk) => desk.round
+    :reviewing(review) => review.round
+  }
+}
+
+pub fn App.accuse(edit self, accusation: Answer) {
+  review = accuse(@round(), accusation)
+  @played += 1
+  if review.verdict().is_win() { @solved += 1 }
+  @phase = :reviewing(review)
+}
+
+// After the highest number, the cases start again from 0.
+pub fn App.next_case(edit self) {
+  @case_number = @case_number +% 1
+  @phase = open_case(@case_number)
 }

@@ -2,8 +2,9 @@
 import ./formula { Address }
 import ./round { Refusal, Round }
 import ./sheet { Edit }
+import ./suspects { Fault }
 
-pub type Task = browsing | typing(digits: Text)
+pub type Task = browsing | typing(digits: Text) | accusing(Fault)
 
 pub type Desk {
   pub readonly round: Round,
@@ -75,6 +76,17 @@ pub fn Desk.enter_number(edit self) {
 
   @cancel()
 }
+
+pub fn Desk.start_accusing(edit self) {
+  if @round.puzzle.sheet.total_at(@cursor) is none {
+    @complaint = "This cell has no formula. Move to the total that you suspect."
+    return
+  }
+
+  @choose_fault(Fault.all[0])
+}
+
+pub fn Desk.choose_fault(edit self, fault: Fault) { (@task, @complaint) = (:accusing(fault), none) }
 
 fn Desk.explain(self, reason: Refusal) -> Text {
   match reason {

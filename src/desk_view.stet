@@ -6,15 +6,23 @@ import ./formula { Address }
 import ./grid { Cell }
 import ./look { run }
 import ./notebook
+import ./suspects { Answer, Fault }
 
-pub fn show(edit desk: Desk) {
+// With room to spare, a column doesn't change its width at every edit.
+const narrowest_column = 9
+
+// Returns the player's accusation, when they make it.
+pub fn show(edit desk: Desk) -> Answer? {
   look.line(formula_bar(desk))
-  grid.show(desk.round.puzzle.sheet, at => draw_cell(desk, at))
+  grid.show(desk.round.puzzle.sheet, narrowest_column, at => draw_cell(desk, at))
   notebook.show(desk.round)
   match desk.task {
     :browsing => browse(edit desk)
     :typing(_) => type_number(edit desk)
+    :accusing(fault) => return name_the_fault(edit desk, fault)
   }
+
+  none
 }
 
 table keys_for(direction: Direction) -> [Key; 2] {
@@ -24,16 +32,25 @@ table keys_for(direction: Direction) -> [Key; 2] {
   :down  => [:down, :char('j')]
 }
 
+fn is_pressed(direction: Direction) -> Bool {
+  [arrow, letter] = keys_for(direction)
+  ui.is_pressed(arrow) or ui.is_pressed(letter)
+}
+
 fn browse(edit desk: Desk) {
-  look.key_hints([("arrows", "move"), ("0-9", "edit an input"), ("q", "quit")])
+  look.key_hints([
+    ("arrows", "move"),
+    ("0-9", "edit an input"),
+    ("a", "accuse a total"),
+    ("q", "quit"),
+  ])
   for direction in Direction.all {
-    for key in keys_for(direction) {
-      if ui.is_pressed(key) { desk.move(direction) }
-    }
+    if is_pressed(direction) { desk.move(direction) }
   }
 
   read_digits(edit desk)
   if ui.is_pressed(:enter) { desk.start_typing() }
+  if ui.is_pressed(:char('a')) { desk.start_accusing() }
   if ui.is_pressed(:char('q')) { ui.quit() }
 }
 
@@ -43,6 +60,27 @@ fn type_number(edit desk: Desk) {
   if ui.is_pressed(:backspace) { desk.erase_digit() }
   if ui.is_pressed(:enter) { desk.enter_number() }
   if ui.is_pressed(:escape) { desk.cancel() }
+}
+
+// The choices go below the notebook, so that the evidence stays in view.
+fn name_the_fault(edit desk: Desk, chosen: Fault) -> Answer? {
+  look.line([run(" What's wrong with {desk.cursor}?", look.moved)])
+  for i, fault in Fault.all {
+    pointer = if fault == chosen { ">" } else { " " }
+    title = run(" {pointer} {i + 1} {fault.title}".pad_end(21), Style { reverse: fault == chosen })
+    look.line([title, run(" {fault.explanation}", look.muted)])
+    if ui.is_pressed(:char(Char(u8(Int('1') + i)))) { desk.choose_fault(fault) }
+  }
+
+  look.key_hints([("↑↓", "choose"), ("Enter", "accuse, and end the round"), ("Esc", "go back")])
+  for direction in [Direction.up, Direction.down] {
+    if is_pressed(direction) {
+      desk.choose_fault(Fault.all[(Int(chosen) + direction.rows).floor_mod(Fault.all.size)])
+    }
+  }
+
+  if ui.is_pressed(:escape) { desk.cancel() }
+  if ui.is_pressed(:enter) { Answer { at: desk.cursor, fault: chosen } } else { none }
 }
 
 fn read_digits(edit desk: Desk) {

@@ -7,11 +7,8 @@ import ./sheet { Sheet }
 // `mark` is one character that hangs to the right of the text, so that the digits still line up.
 pub data Cell { run: Run, mark: Str = " " }
 
-// With room to spare, a column doesn't change its width at every edit.
-const narrowest_column = 8
-
-// `draw` gives each cell that isn't a label.
-pub fn show(sheet: Sheet, draw: fn(Address) -> Cell) {
+// `draw` gives each cell that isn't a label. A column grows from `narrowest` to fit its cells.
+pub fn show(sheet: Sheet, narrowest: Size, draw: fn(Address) -> Cell) {
   corner = sheet.corner()
   var rows = List<List<Cell>>()
   rows.push(List.filled_by(corner.column + 1, column => {
@@ -27,17 +24,17 @@ pub fn show(sheet: Sheet, draw: fn(Address) -> Cell) {
 
   widths = List.filled_by(corner.column + 1, column => {
     lengths = rows.map(cells => cells[column].run.text.char_count())
-    max(lengths.max() else 0, narrowest_column)
+    max(lengths.max() else 0, narrowest)
   })
 
   for row, cells in rows {
     number = if row == 0 { "" } else { "{row}" }
-    var runs: List<Run> = [run("{number.pad_start(3)} ", look.muted)]
+    var runs: List<Run> = [run("{number.pad_start(2)} ", look.muted)]
     for column, cell in cells {
       text = cell.run.text
       width = widths[column]
       aligned = if column == 0 { text.pad_end(width) } else { text.pad_start(width) }
-      runs.push(run(" {aligned}{cell.mark}", cell.run.style))
+      runs.push(run("{aligned}{cell.mark}", cell.run.style))
     }
 
     look.line(runs)

@@ -7,6 +7,7 @@ pub const strong = Style { bold: true }
 pub const muted = Style { dim: true }
 pub const editable = Style { color: :cyan }
 pub const moved = Style { color: :yellow, bold: true }
+pub const good = Style { color: :green, bold: true }
 pub const bad = Style { color: :red, bold: true }
 
 pub fn run(text: Str, style: Style = plain) -> Run { Run { text, style } }

@@ -15,8 +15,8 @@ pub fn show(round: Round) {
   ])
 
   ui.scroll_list("notebook", used, follows_end: true, takes_focus: false, i => ui.row(() => {
-    ui.label("{i + 1}".pad_start(3), style: look.muted)
-    ui.label("  {describe_edit(round, i)}".pad_end(19), style: look.editable)
+    ui.label("{i + 1}".pad_start(2), style: look.muted)
+    ui.label(" {describe_edit(round, i)}".pad_end(18), style: look.editable)
     ui.styled_text(movements(round, i), width: :fill)
   }))
 }

@@ -42,8 +42,7 @@ fn find_alibi(round: Round, suspect: Suspect) -> Alibi? {
   sheet = round.puzzle.sheet
   for i, experiment in round.experiments {
     predicted = sheet.calculate(experiment.inputs, suspect.mistake)
-    total = sheet.totals.first_where(each => predicted.get(each.at) != experiment.seen.get(each.at))
-    at = total?.at else continue
+    at = sheet.differences(predicted, experiment.seen).first() else continue
     seen = experiment.seen.number(at)
     return Alibi { experiment: i, at, predicted: predicted.number(at), seen }
   }

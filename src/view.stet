@@ -3,19 +3,28 @@ import extra/term_ui as ui
 import extra/tui { Style }
 import ./app { App }
 import ./desk_view
+import ./review_view
 
 pub fn show(edit app: App) {
   title_bar(app)
-  desk_view.show(edit app.desk)
+  if edit app.phase is :playing(desk) {
+    if desk_view.show(edit desk) is some(accusation) { app.accuse(accusation) }
+  } else if app.phase is :reviewing(review) {
+    if review_view.show(review) { app.next_case() }
+  }
 }
 
 fn title_bar(app: App) {
-  ui.row(style: Style { reverse: true }, () => {
-    ui.label(" Find the Bad Formula ", style: Style { reverse: true, bold: true })
-    ui.label(
-      " Case {app.case_number} · {app.desk.round.puzzle.sheet.title}",
-      style: Style { reverse: true },
-      width: :fill,
-    )
+  style = Style { reverse: true }
+  ui.row(() => {
+    ui.label(" Case {app.case_number} ", style: Style { ..style, bold: true })
+    ui.label(" {app.round().puzzle.sheet.title}", style: style, width: :fill)
+    score = if app.played == 0 {
+      "Find the Bad Formula"
+    } else {
+      "Solved {app.solved} of {app.played}"
+    }
+
+    ui.label(" {score} ", style: style)
   })
 }

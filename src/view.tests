@@ -13,7 +13,7 @@ fn frame_after(edit app: App, keys: Str, size: (Int, Int) = (80, 24)) -> Frame {
 
 // The small order, whose subtotal stops short of row 4 unless another culprit is given.
 fn small_game(culprit: Str = "D5 =SUM(D2:D3)") -> App {
-  App { case_number: 1, desk: Desk.new(Round.new(small_puzzle(culprit))) }
+  App { case_number: 1, phase: :playing(Desk.new(Round.new(small_puzzle(culprit)))) }
 }
 
 // The lines of the small game's screen after these keys, with single spaces between their words.
@@ -27,7 +27,7 @@ fn lines_after(keys: Str) -> List<Text> {
 
 test "the sheet is drawn with its numbers" {
   expect lines_after("")[..10] == [
-    "Find the Bad Formula Case 1 · Small order",
+    "Case 1 Small order Find the Bad Formula",
     "B2 Pens, qty an input, from 0 to 99",
     "A B C D",
     "1 Item Qty Price Amount",
@@ -90,6 +90,52 @@ test "a refused edit says why, and costs nothing" {
 test "the edits run out" {
   lines = lines_after("5\r6\r7\r8\r9\r")
   expect lines[1].contains("You have no edits left") and lines[4].starts_with("2 Pens 8▲")
+}
+
+// These edits leave only the short range, and then the cursor goes to its cell.
+const investigate = "5\rjj1\rllj"
+
+test "only a total can be accused, and the player can back out" {
+  expect lines_after("a")[1].contains("This cell has no formula")
+  expect lines_after("lla").has("What's wrong with D2?")
+  expect lines_after("lla\x1b") == lines_after("ll")
+}
+
+test "a fault is chosen by its number or by the arrows" {
+  keys = each("2", "\x1b[B", "jjk", "kkk")
+  expect lines_after("lla{keys}").has("> 2 short range a sum leaves out its first or last cell")
+}
+
+test "an accusation gets its verdict, and counts toward the score" {
+  (keys, verdict, solved) = each(
+    ("{investigate}a2\r", "Case closed! Your experiments left no other answer.", 1),
+    ("lljjja2\r", "Right, with some luck! Other suspects also fit what you saw.", 1),
+    ("{investigate}a3\r", "Right cell, wrong fault. You accused D5 of a wrong row.", 0),
+    ("{investigate}ja2\r", "The culprit got away. You accused D6 of a short range.", 0),
+  )
+
+  expect lines_after(keys)[..3] == [
+    "Case 1 Small order Solved {solved} of 1",
+    verdict,
+    "D5 had a short range: =SUM(D2:D3) should have been =SUM(D2:D4)",
+  ]
+}
+
+test "the review reveals the formulas that the sheet really had" {
+  lines = lines_after("lla\r")
+  expect lines.has("2 Pens 4 $10 =B2*C2") and lines.has("5 Subtotal =SUM(D2:D3)")
+}
+
+test "the next case keeps the score" {
+  lines = lines_after("{investigate}a2\rn")
+  expect lines[0].starts_with("Case 2 Event budget") and lines[0].ends_with("Solved 1 of 1")
+  expect lines.any(line => line.starts_with("Notebook ●"))
+}
+
+test "the highest case is followed by case 0" {
+  var app = App.new(CaseNumber.max_value())
+  app.next_case()
+  expect app.case_number == 0
 }
 
 test "any screen size can be drawn" (number: CaseNumber, columns: u8, rows: u8) {
