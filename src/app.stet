@@ -5,7 +5,13 @@ import ./review { Review, accuse }
 import ./round { Round }
 import ./suspects { Answer }
 
-pub type Phase = playing(Desk) | reviewing(Review)
+pub table Page | title: Str {
+  formulas     | "Formulas"
+  experiments  | "Your experiments"
+  solution     | "A sure way"
+}
+
+pub type Phase = playing(Desk) | reviewing(Review, Page)
 
 pub data App { case_number: CaseNumber, phase: Phase, played: Size = 0, solved: Size = 0 }
 
@@ -18,7 +24,7 @@ pub fn App.new(case_number: CaseNumber) -> App {
 pub fn App.round(self) -> read Round {
   match @phase {
     :playing(desk) => desk.round
-    :reviewing(review) => review.round
+    :reviewing(review, _) => review.round
   }
 }
 
@@ -26,7 +32,7 @@ pub fn App.accuse(edit self, accusation: Answer) {
   review = accuse(@round(), accusation)
   @played += 1
   if review.verdict().is_win() { @solved += 1 }
-  @phase = :reviewing(review)
+  @phase = :reviewing(review, :formulas)
 }
 
 // After the highest number, the cases start again from 0.

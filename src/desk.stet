@@ -1,4 +1,5 @@
 // Where the player works on a round: the cursor, and whatever they're in the middle of doing.
+import ./arrows { Direction }
 import ./formula { Address }
 import ./round { Refusal, Round }
 import ./sheet { Edit }
@@ -17,13 +18,6 @@ pub type Desk {
 const home = Address { column: 1, row: 2 }
 
 pub fn Desk.new(take round: Round) -> Desk { Desk { round, cursor: home } }
-
-pub table Direction | columns: Int | rows: Int {
-  left              | -1           | 0
-  right             | 1            | 0
-  up                | 0            | -1
-  down              | 0            | 1
-}
 
 pub fn Desk.move(edit self, direction: Direction) {
   @complaint = none

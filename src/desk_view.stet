@@ -1,7 +1,8 @@
 // The screen on which a round is played.
 import extra/term_ui as ui
-import extra/tui { Key, Run, Style }
-import ./desk { Desk, Direction }
+import extra/tui { Run, Style }
+import ./arrows { Direction }
+import ./desk { Desk }
 import ./formula { Address }
 import ./grid { Cell }
 import ./look { run }
@@ -25,18 +26,6 @@ pub fn show(edit desk: Desk) -> Answer? {
   none
 }
 
-table keys_for(direction: Direction) -> [Key; 2] {
-  :left  => [:left, :char('h')]
-  :right => [:right, :char('l')]
-  :up    => [:up, :char('k')]
-  :down  => [:down, :char('j')]
-}
-
-fn is_pressed(direction: Direction) -> Bool {
-  [arrow, letter] = keys_for(direction)
-  ui.is_pressed(arrow) or ui.is_pressed(letter)
-}
-
 fn browse(edit desk: Desk) {
   look.key_hints([
     ("arrows", "move"),
@@ -45,7 +34,7 @@ fn browse(edit desk: Desk) {
     ("q", "quit"),
   ])
   for direction in Direction.all {
-    if is_pressed(direction) { desk.move(direction) }
+    if arrows.is_pressed(direction) { desk.move(direction) }
   }
 
   read_digits(edit desk)
@@ -74,7 +63,7 @@ fn name_the_fault(edit desk: Desk, chosen: Fault) -> Answer? {
 
   look.key_hints([("↑↓", "choose"), ("Enter", "accuse, and end the round"), ("Esc", "go back")])
   for direction in [Direction.up, Direction.down] {
-    if is_pressed(direction) {
+    if arrows.is_pressed(direction) {
       desk.choose_fault(Fault.all[(Int(chosen) + direction.rows).floor_mod(Fault.all.size)])
     }
   }

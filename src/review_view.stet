@@ -1,22 +1,59 @@
 // The screen that follows an accusation.
 import extra/term_ui as ui
 import extra/tui { Run, Style }
+import ./app { Page }
+import ./arrows { Direction }
 import ./formula { Address }
 import ./grid { Cell }
 import ./look { run }
 import ./puzzle { Puzzle }
-import ./review { Review }
+import ./report
+import ./review { Review, findings_of }
+import ./round { played_by_the_book }
 
 // Returns true when the player asks for the next case.
-pub fn show(review: Review) -> Bool {
+pub fn show(review: Review, edit page: Page) -> Bool {
   look.line(headline(review))
   look.line(the_truth(review.round.puzzle))
   ui.label("")
-  show_formulas(review.round.puzzle)
-  ui.spacer()
-  look.key_hints([("n", "next case"), ("q", "quit")])
+  look.line(Page.all.map(each => tab(each, is_open: each == page)))
+  ui.label("")
+  match page {
+    :formulas => show_formulas(review.round.puzzle)
+    :experiments => scroll(page, report.lines(review.round, review.findings, review.accusation))
+    :solution => show_solution(review.round.puzzle)
+  }
+
+  look.key_hints([("←→", "turn the page"), ("↑↓", "scroll"), ("n", "next case"), ("q", "quit")])
+  for direction in [Direction.left, Direction.right] {
+    if arrows.is_pressed(direction) {
+      page = Page.all[(Int(page) + direction.columns).floor_mod(Page.all.size)]
+    }
+  }
+
   if ui.is_pressed(:char('q')) { ui.quit() }
   ui.is_pressed(:char('n'))
+}
+
+fn tab(page: Page, is_open: Bool) -> Run {
+  if is_open {
+    run(" [{page.title}]", Style { ..look.editable, bold: true })
+  } else {
+    run("  {page.title} ", look.muted)
+  }
+}
+
+fn scroll(page: Page, lines: [List<Run>]) {
+  ui.scroll_list(page.name, lines.size, takes_focus: false, i => ui.styled_text(lines[i]))
+  for direction in [Direction.up, Direction.down] {
+    if arrows.is_pressed(direction) { ui.scroll_by(page.name, direction.rows) }
+  }
+}
+
+fn show_solution(puzzle: Puzzle) {
+  round = played_by_the_book(puzzle)
+  ui.label(" These edits find the fault, whichever suspect it is.", style: look.muted)
+  scroll(:solution, report.lines(round, findings_of(round), none))
 }
 
 fn headline(review: Review) -> List<Run> {
@@ -47,6 +84,7 @@ fn show_formulas(puzzle: Puzzle) {
   // Sums are wide, and the widest sheet only fits if its other columns give way.
   narrowest = if puzzle.sheet.corner().column > 3 { 6 } else { 12 }
   grid.show(puzzle.sheet, narrowest, at => Cell { run: formula_at(puzzle, at) })
+  ui.spacer()
 }
 
 fn formula_at(puzzle: Puzzle, at: Address) -> Run {

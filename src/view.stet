@@ -9,8 +9,8 @@ pub fn show(edit app: App) {
   title_bar(app)
   if edit app.phase is :playing(desk) {
     if desk_view.show(edit desk) is some(accusation) { app.accuse(accusation) }
-  } else if app.phase is :reviewing(review) {
-    if review_view.show(review) { app.next_case() }
+  } else if edit app.phase is :reviewing(review, page) {
+    if review_view.show(review, edit page) { app.next_case() }
   }
 }
 

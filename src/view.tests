@@ -126,6 +126,38 @@ test "the review reveals the formulas that the sheet really had" {
   expect lines.has("2 Pens 4 $10 =B2*C2") and lines.has("5 Subtotal =SUM(D2:D3)")
 }
 
+test "the review shows what each experiment ruled out, and why" {
+  expect lines_after("5\rjj1\rlla1\r\x1b[C")[4..21] == [
+    "Formulas [Your experiments] A sure way",
+    "",
+    "Edit 1: B2 4 → 5 ruled out 5 of 12 suspects",
+    "D2 pasted constant =40 D2 would be $40, not $50",
+    "D2 wrong row =B3*C2 D2 would be $40, not $50",
+    "D3 wrong row =B2*C3 D3 would be $75, not $60",
+    "D5 pasted constant =100 D5 would be $100, not $110",
+    "D7 pasted constant =100 D7 would be $100, not $110",
+    "Edit 2: B4 0 → 1 ruled out 6 of 7 suspects",
+    "D3 pasted constant =60 D5 would be $113, not $110",
+    "D4 pasted constant =0 D4 would be $0, not $3 ← accused",
+    "D6 pasted constant =0 D5 would be $113, not $110",
+    "D6 pasted constant =ROUND(D5*0%) D5 would be $113, not $110",
+    "D7 wrong sign =D5+D6 D5 would be $113, not $110",
+    "D7 wrong row =D5-D4 D5 would be $113, not $110",
+    "Still standing: 1 suspect",
+    "D5 short range =SUM(D2:D3) the planted fault",
+  ]
+}
+
+test "a suspect that's still standing comes with an edit that would expose it" {
+  expect lines_after("lla\rl").has("D4 pasted constant =0 B4 → 5 would expose it")
+}
+
+test "the last page plays the solution, and scrolls to its end" {
+  lines = lines_after("lla\rh")
+  expect lines[7] == "Edit 1: B2 4 → 9 ruled out 5 of 12 suspects ┃"
+  expect lines_after("lla\rhjjj")[22] == "D5 short range =SUM(D2:D3) the planted fault ┃"
+}
+
 test "the next case keeps the score" {
   lines = lines_after("{investigate}a2\rn")
   expect lines[0].starts_with("Case 2 Event budget") and lines[0].ends_with("Solved 1 of 1")

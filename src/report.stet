@@ -1,0 +1,65 @@
+// Lists the suspects that each experiment ruled out, and those that were left.
+import extra/tui { Run }
+import ./look { run }
+import ./notebook { describe_edit }
+import ./review { Finding }
+import ./round { Round }
+import ./sheet { Unit }
+import ./suspects { Answer, Suspect }
+
+// `accusation` is marked wherever it comes up.
+pub fn lines(round: Round, findings: [Finding], accusation: Answer?) -> List<List<Run>> {
+  var report = List<List<Run>>(), standing = findings.size
+  for i in 0..round.experiments.size {
+    cleared = findings.filter(finding => finding.alibi?.experiment == i)
+    report.push([
+      run(" Edit {i + 1}: ", look.strong),
+      run(describe_edit(round, i), look.editable),
+      run("  ruled out {cleared.size} of {standing.with_noun("suspect", "suspects")}", look.strong),
+    ])
+
+    report.append(cleared.map(finding => describe(round, finding, accusation)))
+    standing -= cleared.size
+  }
+
+  remaining = findings.filter(finding => finding.alibi is none)
+  report.push([
+    run(" Still standing: {remaining.size.with_noun("suspect", "suspects")}", look.strong),
+  ])
+  report.append(remaining.map(finding => describe(round, finding, accusation)))
+  report
+}
+
+fn describe(round: Round, finding: Finding, accusation: Answer?) -> List<Run> {
+  suspect = finding.suspect
+  is_culprit = suspect == round.puzzle.culprit
+  var runs: List<Run> = [run(identify(suspect), if is_culprit { look.bad } else { look.plain })]
+  runs.push(
+    if is_culprit {
+      run("the planted fault", look.bad)
+    } else {
+      run(evidence(round, finding), look.muted)
+    }
+  )
+  if suspect.answer() == accusation { runs.push(run(" ← accused", look.moved)) }
+  runs
+}
+
+fn identify(suspect: Suspect) -> Text {
+  at = "{suspect.mistake.at}".pad_end(4)
+  "   {at}{suspect.fault.title.pad_end(16)}{suspect.mistake.formula.written().pad_end(15)} "
+}
+
+fn evidence(round: Round, finding: Finding) -> Text {
+  sheet = round.puzzle.sheet
+  if finding.alibi is some(alibi) {
+    (predicted, seen) = (dollars(alibi.predicted), dollars(alibi.seen))
+    return "{alibi.at} would be {predicted}, not {seen}"
+  }
+
+  giveaway = finding.suspect.giveaway
+  unit = sheet.unit_at(giveaway.at) else panic("an edit changed a blank cell")
+  "{giveaway.at} → {unit.format(giveaway.number)} would expose it"
+}
+
+fn dollars(number: Int) -> Text { Unit.dollars.format(number) }
