@@ -13,7 +13,13 @@ pub table Page | title: Str {
 
 pub type Phase = playing(Desk) | reviewing(Review, Page)
 
-pub data App { case_number: CaseNumber, phase: Phase, played: Size = 0, solved: Size = 0 }
+pub data App {
+  case_number: CaseNumber,
+  phase: Phase,
+  is_briefing: Bool = true,
+  played: Size = 0,
+  solved: Size = 0,
+}
 
 fn open_case(number: CaseNumber) -> Phase { :playing(Desk.new(Round.new(generate(number)))) }
 

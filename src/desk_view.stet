@@ -31,6 +31,7 @@ fn browse(edit desk: Desk) {
     ("arrows", "move"),
     ("0-9", "edit an input"),
     ("a", "accuse a total"),
+    ("?", "help"),
     ("q", "quit"),
   ])
   for direction in Direction.all {

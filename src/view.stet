@@ -2,11 +2,18 @@
 import extra/term_ui as ui
 import extra/tui { Style }
 import ./app { App }
+import ./briefing
 import ./desk_view
 import ./review_view
 
 pub fn show(edit app: App) {
   title_bar(app)
+  if app.is_briefing {
+    if briefing.show() { app.is_briefing = false }
+    return
+  }
+
+  if ui.is_pressed(:char('?')) { app.is_briefing = true }
   if edit app.phase is :playing(desk) {
     if desk_view.show(edit desk) is some(accusation) { app.accuse(accusation) }
   } else if edit app.phase is :reviewing(review, page) {

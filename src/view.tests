@@ -13,7 +13,11 @@ fn frame_after(edit app: App, keys: Str, size: (Int, Int) = (80, 24)) -> Frame {
 
 // The small order, whose subtotal stops short of row 4 unless another culprit is given.
 fn small_game(culprit: Str = "D5 =SUM(D2:D3)") -> App {
-  App { case_number: 1, phase: :playing(Desk.new(Round.new(small_puzzle(culprit)))) }
+  App {
+    case_number: 1,
+    is_briefing: false,
+    phase: :playing(Desk.new(Round.new(small_puzzle(culprit)))),
+  }
 }
 
 // The lines of the small game's screen after these keys, with single spaces between their words.
@@ -23,6 +27,14 @@ fn lines_after(keys: Str) -> List<Text> {
     .text()
     .lines()
     .map(line => line.replace("\u{a0}", " ").words().list().join(" "))
+}
+
+test "the game opens with a briefing, which can be read again" {
+  var app = App.new(1)
+  expect frame_after(edit app, "").text().contains("one hidden formula is wrong")
+  expect frame_after(edit app, "\r").text().contains("Notebook")
+  expect lines_after("5\r?").has("A good tester knows that:")
+  expect lines_after("5\r?\x1b") == lines_after("5\r")
 }
 
 test "the sheet is drawn with its numbers" {
@@ -172,5 +184,7 @@ test "the highest case is followed by case 0" {
 
 test "any screen size can be drawn" (number: CaseNumber, columns: u8, rows: u8) {
   var app = App.new(number)
-  expect frame_after(edit app, "", (columns, rows)).columns == columns
+  for keys in ["", "\r", "98\r", "llllla", "\r", "l", "l"] {
+    expect frame_after(edit app, keys, (columns, rows)).columns == columns
+  }
 }

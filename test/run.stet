@@ -27,7 +27,7 @@ fn main() {
   terminal = Exec.stream(child, :input) else panic("it has no terminal")
   var screen = tui.Pane.new(80, 24, 0)
   wait_for(terminal, edit screen, "Case 3")
-  terminal.add("l".bytes)
+  terminal.add("\rl".bytes)
   wait_for(terminal, edit screen, ", price")
   terminal.add("q".bytes)
 
