@@ -31,6 +31,7 @@ pub fn show() -> Bool {
     })
 
     ui.text("You always have enough edits to be sure, if you choose them well.")
+    ui.text("The notebook records how far each total moved. PgUp and PgDn scroll it.")
   })
 
   look.key_hints([("Enter", "go to the sheet"), ("q", "quit")])

@@ -12,6 +12,7 @@ pub fn show(round: Round) {
     run("○".repeat(used), look.muted),
     run("●".repeat(left), look.editable),
     run(" {left.with_noun("edit", "edits")} left"),
+    run(if left == 0 { ". Move to the bad total, and press a." } else { "" }),
   ])
 
   ui.scroll_list("notebook", used, follows_end: true, takes_focus: false, i => ui.row(() => {

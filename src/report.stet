@@ -59,7 +59,7 @@ fn evidence(round: Round, finding: Finding) -> Text {
 
   giveaway = finding.suspect.giveaway
   unit = sheet.unit_at(giveaway.at) else panic("an edit changed a blank cell")
-  "{giveaway.at} → {unit.format(giveaway.number)} would expose it"
+  "to test: open with {giveaway.at} → {unit.format(giveaway.number)}"
 }
 
 fn dollars(number: Int) -> Text { Unit.dollars.format(number) }

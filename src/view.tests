@@ -1,9 +1,11 @@
 // A Session runs the view with no terminal.
 import extra/tui { Frame }
 import ./desk { Desk }
+import ./formula { Address }
 import ./helpers { small_puzzle }
 import ./puzzle { CaseNumber }
 import ./round { Round }
+import ./sheet { Unit }
 
 fn frame_after(edit app: App, keys: Str, size: (Int, Int) = (80, 24)) -> Frame {
   var session = ui.Session.new(size)
@@ -102,6 +104,7 @@ test "a refused edit says why, and costs nothing" {
 test "the edits run out" {
   lines = lines_after("5\r6\r7\r8\r9\r")
   expect lines[1].contains("You have no edits left") and lines[4].starts_with("2 Pens 8▲")
+  expect lines[10] == "Notebook ○○○○ 0 edits left. Move to the bad total, and press a."
 }
 
 // These edits leave only the short range, and then the cursor goes to its cell.
@@ -160,8 +163,8 @@ test "the review shows what each experiment ruled out, and why" {
   ]
 }
 
-test "a suspect that's still standing comes with an edit that would expose it" {
-  expect lines_after("lla\rl").has("D4 pasted constant =0 B4 → 5 would expose it")
+test "a suspect that's still standing comes with a first edit that would expose it" {
+  expect lines_after("lla\rl").has("D4 pasted constant =0 to test: open with B4 → 5")
 }
 
 test "the last page plays the solution, and scrolls to its end" {
@@ -180,6 +183,64 @@ test "the highest case is followed by case 0" {
   var app = App.new(CaseNumber.max_value())
   app.next_case()
   expect app.case_number == 0
+}
+
+test "Page Up scrolls the notebook back" {
+  var app = small_game()
+  expect not frame_after(edit app, "5\r6\r7\r", (80, 14)).text().contains("4 → 5")
+  expect frame_after(edit app, "\x1b[5~", (80, 14)).text().contains("4 → 5")
+}
+
+// Moves the cursor from anywhere to this cell.
+fn keys_to(at: Address) -> Text {
+  "hhhhhhkkkkkkkkkk" + "l".repeat(at.column - 1) + "j".repeat(at.row - 2)
+}
+
+test "at 80 by 24 every number is in view, however large" (number: CaseNumber, choices: [u8; 9]) {
+  var app = App.new(number)
+  sheet = copy app.round().puzzle.sheet
+  _ = frame_after(edit app, "\r")
+  for choice in choices {
+    input = sheet.inputs[Int(choice) % sheet.inputs.size]
+    text = frame_after(edit app, "{keys_to(input.at)}{input.unit.most}\r\x1b").text()
+    expect not text.contains("…")
+    for total in sheet.totals {
+      shown = Unit.dollars.format(app.round().shown().number(total.at))
+      expect text.lines()[total.at.row + 2].contains(shown)
+    }
+  }
+}
+
+test "at 80 by 24 every formula is revealed in full" (number: CaseNumber) {
+  var app = App.new(number)
+  puzzle = copy app.round().puzzle
+  mistake = puzzle.culprit.mistake
+  text = frame_after(edit app, "\r{keys_to(mistake.at)}a\r").text()
+  expect not text.contains("…")
+  for total in puzzle.sheet.totals {
+    formula = if total.at == mistake.at { mistake.formula } else { total.formula }
+    expect text.lines()[total.at.row + 6].contains(formula.written())
+  }
+}
+
+test "before any edit, nothing on the screen depends on the culprit" {
+  var one = small_game(), other = small_game("D2 =B3*C2")
+  keys = "{"l".repeat(each(0..3))}{"j".repeat(each(0..6))}{each("", "a", "\r")}"
+  expect frame_after(edit one, keys).runs() == frame_after(edit other, keys).runs()
+}
+
+const all_keys: List<Text> =
+  "0,4,9,h,j,k,l,l,a,n,?,\r,\r,\r,\x1b,\x7f".split(',').map(key => "{key}")
+
+test "no key but n changes the puzzle" (number: CaseNumber, choices: List<u8>) {
+  var app = App.new(number)
+  for choice in choices.first_items(60) {
+    key = all_keys[Int(choice) % all_keys.size]
+    before = copy app.round().puzzle
+    _ = frame_after(edit app, key)
+    expect key == "n" or app.round().puzzle == before
+    expect app.round().edits_left() >= 0 and app.solved <= app.played
+  }
 }
 
 test "any screen size can be drawn" (number: CaseNumber, columns: u8, rows: u8) {
