@@ -4,7 +4,7 @@ import ./forms { Form }
 import ./formula { Numbers }
 import ./sheet { Edit, Sheet }
 import ./solver
-import ./suspects { Suspect, lineup }
+import ./suspects { Suspect, exposes, lineup, looks_right }
 
 // The same number always gives the same puzzle.
 pub type CaseNumber = u32
@@ -15,6 +15,16 @@ pub type Puzzle {
   pub readonly culprit: Suspect,
   pub readonly solution: List<Edit>,  // These edits would find any of the suspects.
 }
+  claim @suspects.has(@culprit)
+
+  // Rule 1: the sheet looks right when the round opens.
+  claim every suspect in @suspects { looks_right(@sheet, suspect.mistake) }
+
+  // Rule 2: a permitted edit exposes the fault.
+  claim every suspect in @suspects { exposes(@sheet, suspect.giveaway, suspect.mistake) }
+
+  // Rule 3: there are enough edits to find the fault without luck.
+  claim solver.solves(@sheet, @suspects, @solution)
 
 // Returns none if the sheet has nowhere to hide a fault, or no sure way to find one was found.
 pub fn plant(take sheet: Sheet, choose: fn([Suspect]) -> Size) -> Puzzle? {

@@ -32,6 +32,8 @@ fn tells_apart(sheet: Sheet, steps: [Numbers], one: read Mistake?, other: read M
 
 // Returns none if the search gets stuck, as it must when two suspects always behave alike.
 pub fn find_solution(sheet: Sheet, suspects: [Suspect]) -> List<Edit>? {
+  claim if result is some(found) { solves(sheet, suspects, found) }
+
   var edits = try search(sheet, suspects)
 
   // A later edit may have made an earlier one unnecessary.
@@ -41,6 +43,7 @@ pub fn find_solution(sheet: Sheet, suspects: [Suspect]) -> List<Edit>? {
     if solves(sheet, suspects, shorter) { edits = shorter }
   }
 
+  if not solves(sheet, suspects, edits) { panic("the search left two suspects tied") }
   edits
 }
 

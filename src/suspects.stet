@@ -22,12 +22,16 @@ pub fn Suspect.answer(self) -> Answer { Answer { at: @mistake.at, fault: @fault 
 
 // Every slip in a formula that leaves the opening sheet looking right, but that one edit exposes.
 pub fn lineup(sheet: Sheet) -> List<Suspect> {
+  claim every suspect in result { looks_right(sheet, suspect.mistake) }
+  claim every suspect in result { exposes(sheet, suspect.giveaway, suspect.mistake) }
+
+  trials = trial_edits(sheet)
   var suspects = List<Suspect>()
   for total in sheet.totals {
     for slip in slips_in_total(sheet, total) {
       mistake = Mistake { at: total.at, formula: slip.formula }
-      if shows_wrong_total(sheet, sheet.opening, mistake) { continue }
-      giveaway = find_giveaway(sheet, mistake) else continue
+      if not looks_right(sheet, mistake) { continue }
+      giveaway = trials.first_where(change => exposes(sheet, change, mistake)) else continue
       suspects.push(Suspect { fault: slip.fault, mistake, giveaway })
     }
   }
@@ -35,16 +39,16 @@ pub fn lineup(sheet: Sheet) -> List<Suspect> {
   suspects
 }
 
-fn shows_wrong_total(sheet: Sheet, inputs: Numbers, mistake: Mistake) -> Bool {
-  wrong = sheet.calculate(inputs, mistake)
-  right = sheet.calculate(inputs, none)
-  sheet.totals.any(total => wrong.get(total.at) != right.get(total.at))
+pub fn looks_right(sheet: Sheet, mistake: Mistake) -> Bool {
+  sheet.calculate(sheet.opening, mistake) == sheet.calculate(sheet.opening, none)
 }
 
-fn find_giveaway(sheet: Sheet, mistake: Mistake) -> Edit? {
-  trial_edits(sheet).first_where(change => {
-    shows_wrong_total(sheet, edited(sheet.opening, change), mistake)
-  })
+// Whether the player may make this edit to the opening sheet, and would then see a wrong total.
+pub fn exposes(sheet: Sheet, change: Edit, mistake: Mistake) -> Bool {
+  inputs = edited(sheet.opening, change)
+  wrong = sheet.calculate(inputs, mistake)
+  right = sheet.calculate(inputs, none)
+  sheet.permits(change) and sheet.totals.any(total => wrong.get(total.at) != right.get(total.at))
 }
 
 // Each input has two trials, since one number might hide a mistake by coincidence or by rounding.
