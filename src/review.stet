@@ -1,6 +1,6 @@
 // The end of a round: whether the accusation was right, and what ruled out each suspect.
 import ./formula { Address }
-import ./round { Round }
+import ./round { Experiment, Round }
 import ./suspects { Answer, Suspect }
 
 // Why a suspect can't be the fault: after one experiment, a total would have been different.
@@ -26,6 +26,7 @@ pub type Review {
   pub readonly accusation: Answer,
   pub readonly findings: List<Finding>,
 }
+  claim @findings == findings_of(@round)
 
 // Ends the round. A review has no way to edit the sheet or to accuse again.
 pub fn accuse(take round: Round, accusation: Answer) -> Review {
@@ -33,7 +34,42 @@ pub fn accuse(take round: Round, accusation: Answer) -> Review {
   Review { round, accusation, findings }
 }
 
+spec fn is_true(alibi: Alibi, round: Round, suspect: Suspect) -> Bool {
+  experiment = round.experiments.get(alibi.experiment) else return false
+  would_show = round.puzzle.sheet.calculate(experiment.inputs, suspect.mistake)
+  round.puzzle.sheet.totals.any(total => total.at == alibi.at)
+    and would_show.get(alibi.at) == alibi.predicted
+    and experiment.seen.get(alibi.at) == alibi.seen
+    and alibi.predicted != alibi.seen
+}
+
+spec fn fits(round: Round, suspect: Suspect, experiment: Experiment) -> Bool {
+  would_show = round.puzzle.sheet.calculate(experiment.inputs, suspect.mistake)
+  every total in round.puzzle.sheet.totals {
+    would_show.get(total.at) == experiment.seen.get(total.at)
+  }
+}
+
 pub fn findings_of(round: Round) -> List<Finding> {
+  claim result.map(finding => finding.suspect) == round.puzzle.suspects
+
+  // Rule 6: a suspect is ruled out only if it would have shown a number that the player didn't see.
+  claim every finding in result {
+    if finding.alibi is some(alibi) { is_true(alibi, round, finding.suspect) }
+  }
+
+  // The real fault is never ruled out.
+  claim every finding in result {
+    if finding.suspect == round.puzzle.culprit { finding.alibi is none }
+  }
+
+  // A suspect is left standing only if it fits every total that the player saw.
+  claim every finding in result {
+    if finding.alibi is none {
+      every experiment in round.experiments { fits(round, finding.suspect, experiment) }
+    }
+  }
+
   round.puzzle.suspects.map(suspect => Finding { suspect, alibi: find_alibi(round, suspect) })
 }
 
@@ -51,6 +87,11 @@ fn find_alibi(round: Round, suspect: Suspect) -> Alibi? {
 }
 
 pub fn Review.verdict(self) -> Verdict {
+  // Rule 7: the player wins just when they name both the cell and the fault.
+  claim (result is :proved | :lucky)
+    == (@accusation.at == @round.puzzle.culprit.mistake.at
+      and @accusation.fault == @round.puzzle.culprit.fault)
+
   truth = @round.puzzle.culprit.answer()
   if @accusation.at != truth.at { return :wrong_cell }
   if @accusation.fault != truth.fault { return :wrong_fault }

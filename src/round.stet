@@ -10,6 +10,14 @@ pub data Experiment {
 }
 
 pub type Round { pub readonly puzzle: Puzzle, pub readonly experiments: List<Experiment> }
+  // Rule 4: the formulas stay fixed, and they explain all that the player has seen.
+  claim every method { identical(@puzzle, old @puzzle) }
+  claim every experiment in @experiments {
+    experiment.seen == @puzzle.sheet.calculate(experiment.inputs, @puzzle.culprit.mistake)
+  }
+
+  // Rule 5: there's no way to get an extra edit.
+  claim @experiments.size <= @puzzle.solution.size
 
 pub type Refusal = no_edits_left | not_permitted | unchanged
 
@@ -34,6 +42,20 @@ fn Round.refusal(self, change: Edit) -> Refusal? {
 }
 
 pub fn Round.make_edit(edit self, change: Edit) {
+  // Rule 5: each promised edit can be made, and one that's refused costs nothing.
+  claim succeeds
+    == (old @experiments.size < @puzzle.solution.size
+      and @puzzle.sheet.permits(change)
+      and (old self).inputs().get(change.at) != change.number)
+  claim if fails { identical(self, old self) }
+
+  // An edit changes one input, and leaves the record of earlier ones alone.
+  claim if succeeds {
+    @experiments.size == old @experiments.size + 1
+      and @experiments[..@experiments.size - 1] == old @experiments
+      and @inputs() == edited((old self).inputs(), change)
+  }
+
   if @refusal(change) is some(reason) { fail reason }
   inputs = edited(@inputs(), change)
   @experiments.push(Experiment { change, inputs, seen: @puzzle.shows(inputs) })

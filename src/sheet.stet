@@ -71,6 +71,10 @@ pub fn Sheet.permits(self, change: Edit) -> Bool {
 }
 
 pub fn edited(inputs: Numbers, change: Edit) -> Numbers {
+  claim every at: Address {
+    result.get(at) == if at == change.at { change.number } else { inputs.get(at) }
+  }
+
   var numbers = inputs
   numbers.set(change.at, change.number)
   numbers
