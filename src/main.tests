@@ -18,6 +18,19 @@ test "q quits, and the terminal is put back" {
   expect Stdout.out.contains("Find the Bad Formula")
 }
 
+test "the command line chooses the first case" {
+  run_as_written()
+  Env.arguments = ["4294967295"]
+  Stdin.after(1s, "q")
+  expect main() == 0 and Stdout.out.contains("Case 4294967295")
+}
+
+test "a case that isn't a number in range is refused" {
+  run_as_written()
+  Env.arguments = [each("x", "-1", "4294967296")]
+  expect main() == 2 and Terminal.mode is :normal
+}
+
 test "Ctrl-C isn't a success" {
   run_as_written()
   Stdin.after(1s, "\x03")

@@ -1,4 +1,4 @@
-// Types into the built program, PROGRAM, on a terminal of its own, and checks what it draws.
+// Plays a whole round of the built program, PROGRAM, on a terminal of its own.
 import exec
 import net
 import settings
@@ -27,8 +27,21 @@ fn main() {
   terminal = Exec.stream(child, :input) else panic("it has no terminal")
   var screen = tui.Pane.new(80, 24, 0)
   wait_for(terminal, edit screen, "Case 3")
-  terminal.add("\rl".bytes)
-  wait_for(terminal, edit screen, ", price")
+
+  // In case 3, D2 reads its quantity from row 3.
+  steps = [
+    ("\r15\r", "no total moved"),
+    ("j20\r", "D2\u{a0}+121"),
+    ("klla3\r", "Case closed!"),
+    ("l", "ruled out 16 of 18 suspects"),
+    ("n", "Case 4"),
+  ]
+
+  for (keys, text) in steps {
+    terminal.add(keys.bytes)
+    wait_for(terminal, edit screen, text)
+  }
+
   terminal.add("q".bytes)
 
   // Read to the end, since it can't end while the terminal's buffer is full.
