@@ -1,4 +1,4 @@
-// The state of the whole game. This module knows nothing about the screen.
+// The state of the whole game.
 import ./desk { Desk }
 import ./puzzle { CaseNumber, generate }
 import ./review { Review, accuse }
@@ -35,7 +35,8 @@ pub fn App.round(self) -> read Round {
 }
 
 pub fn App.accuse(edit self, accusation: Answer) {
-  review = accuse(@round(), accusation)
+  :playing(desk) = @phase else panic("the round is already over")
+  review = accuse(desk.round, accusation)
   @played += 1
   if review.verdict().is_win() { @solved += 1 }
   @phase = :reviewing(review, :formulas)
