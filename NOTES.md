@@ -16,3 +16,22 @@
 6. The review rules out a suspect only when it would have produced different numbers from those
    that I saw, so it never rules out the real fault.
 7. I win when I name the right cell and the right fault, and only then.
+
+## Other rules
+- A count may be set from 0 to 99, money from $0 to $999, and a rate from 0% to 100%, all in whole
+  numbers. A percentage is rounded to the dollar, with halves away from zero.
+- Each edit stays in place. Putting a number back costs an edit, and entering the number that a cell
+  already has is refused.
+- A case allows as many edits as the game's own solution takes, which is fewer than it has inputs.
+  That solution is short but not always the shortest, and doesn't depend on the planted fault.
+- A "pasted constant" replaces a whole formula, or a setting in it: a rate or the number of guests.
+- A "wrong row" reads a cell, or a row's range, in the same columns and with the same opening
+  value. A fault that would take two edits to expose is never planted, and isn't a suspect.
+- The player may accuse at any time, once. Any total may be accused of any fault.
+- A right answer is called lucky if a suspect with another cell or fault still fits. It's a win
+  all the same.
+- The review credits a suspect to the first edit that ruled it out.
+- The game never says whether a total is right until the review.
+- Cases are numbered from 0 to 4,294,967,295, and then from 0 again. They take turns at being an
+  order form, a quarterly budget and an event budget.
+- Nothing is saved. The score lasts until the player quits.
