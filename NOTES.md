@@ -26,7 +26,9 @@
   That solution is short but not always the shortest, and doesn't depend on the planted fault.
 - A "pasted constant" replaces a whole formula, or a setting in it: a rate or the number of guests.
 - A "wrong row" reads a cell, or a row's range, in the same columns and with the same opening
-  value. A fault that would take two edits to expose is never planted, and isn't a suspect.
+  value. It may be above or below, but mustn't depend on the formula that reads it. A value includes
+  its unit, so $20 isn't taken for 20 guests or for 20%.
+- A fault that would take two edits to expose is never planted, and isn't a suspect.
 - The player may accuse at any time, once. Any total may be accused of any fault.
 - A right answer is called lucky if a suspect with another cell or fault still fits. It's a win
   all the same.

@@ -139,8 +139,13 @@ fn quarterly_budget(edit rng: random.Rng) -> Sheet {
     sheet.add_input(address("F{row}"), "{item}, budget", :dollars, budget)
 
     spent = Formula.sum(address("B{row}"), address("D{row}"))
-    left = Formula.minus(cell("F{row}"), cell("E{row}"))
     sheet.add_total(address("E{row}"), "{item}, spent", "the sum of this row's months", spent)
+  }
+
+  // These come after all of column E, since a wrong row can only read an earlier total.
+  for i, item in items {
+    row = i + 2
+    left = Formula.minus(cell("F{row}"), cell("E{row}"))
     sheet.add_total(address("G{row}"), "{item}, left", "this row's budget − spent", left)
   }
 

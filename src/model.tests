@@ -1,67 +1,10 @@
-// Whole rounds are checked against a plain spreadsheet, which knows only the formulas' text as the
-// review reveals it. It shares no arithmetic with the game.
+// Whole rounds are checked against the plain spreadsheet in workbook.tests.
 import ./puzzle { CaseNumber, generate }
 import ./review { accuse }
 import ./round { Round }
-import ./sheet { Edit, Mistake, Sheet }
+import ./sheet { Edit }
 import ./suspects { Answer, Fault }
-
-// What's typed in each cell, such as "4" or "=B2*C2", by the cell's name.
-type Workbook { cells: Map<Text, Text> }
-
-fn Workbook.value(self, name: Str) -> Int {
-  content = @cells.get(name) else panic("{name} is blank")
-  @evaluate(content.trim_prefix("="))
-}
-
-fn Workbook.evaluate(self, text: Str) -> Int {
-  if text.to_int() is some(number) { return number }
-  if text.strip_prefix("SUM(") is some(range) {
-    (first, some(last)) = range.trim_suffix(")").cut(':') else panic("{text} has no range")
-    var sum = 0
-    for name, _ in @cells {
-      if first[0] <= name[0] <= last[0] and row_of(first) <= row_of(name) <= row_of(last) {
-        sum += @value(name)
-      }
-    }
-
-    return sum
-  }
-
-  if text.strip_prefix("ROUND(") is some(product) {
-    exact = F64(@evaluate(product.trim_suffix("%)"))) / 100.0
-    return exact.round().to_int() else panic("{text} is too large")
-  }
-
-  // The last + or - is worked out last. Straight after another sign, a minus is part of a number.
-  for at in reverse 1..text.size {
-    if text[at] == '+' { return @evaluate(text[..at]) + @evaluate(text[at + 1..]) }
-    if text[at] == '-' and text[at - 1].is_digit() {
-      return @evaluate(text[..at]) - @evaluate(text[at + 1..])
-    }
-  }
-
-  if text.cut('*') is (left, some(right)) {
-    @evaluate(left) * @evaluate(right)
-  } else {
-    @value(text)
-  }
-}
-
-fn row_of(name: Str) -> Int { name[1..].to_int() else panic("{name} isn't a cell") }
-
-// The sheet's totals after these edits, with this formula typed over the right one.
-fn totals(sheet: Sheet, mistake: read Mistake?, edits: [Edit]) -> List<Int> {
-  var book = Workbook { cells: Map() }
-  for input in sheet.inputs {
-    book.cells["{input.at}"] = "{sheet.opening.number(input.at)}"
-  }
-
-  for total in sheet.totals { book.cells["{total.at}"] = total.formula.written() }
-  if mistake is some(wrong) { book.cells["{wrong.at}"] = wrong.formula.written() }
-  for change in edits { book.cells["{change.at}"] = "{change.number}" }
-  sheet.totals.map(total => book.value("{total.at}"))
-}
+import ./workbook { totals }
 
 // Small numbers make new zeros and twins, which is when two formulas are hardest to tell apart.
 type Choice = small(Small) | any_number(u16) | highest

@@ -75,7 +75,8 @@ data Slip { fault: Fault, formula: Formula }
 data Scene {
   sheet: read Sheet,
   shown: Numbers,  // The opening sheet's numbers.
-  // The inputs and the earlier totals. Reading any other cell might go round in a circle.
+  // The inputs and the earlier totals. A later one hasn't been worked out yet, so a form has to
+  // add a total before those that could read it by mistake. lineup.tests checks that it does.
   readable: List<Address>,
 }
 

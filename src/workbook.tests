@@ -1,0 +1,76 @@
+// A plain spreadsheet, which knows only the formulas' text as the review reveals it. It shares no
+// arithmetic with the game.
+import ./sheet { Edit, Mistake, Sheet }
+
+// What's typed in each cell, such as "4" or "=B2*C2", by the cell's name.
+pub data Workbook { cells: Map<Text, Text> }
+
+// The sheet as its author meant it, before any edit.
+pub fn Workbook.new(sheet: Sheet) -> Workbook {
+  var book = Workbook { cells: Map() }
+  for input in sheet.inputs {
+    book.cells["{input.at}"] = "{sheet.opening.number(input.at)}"
+  }
+
+  for total in sheet.totals { book.cells["{total.at}"] = total.formula.written() }
+  book
+}
+
+pub fn Workbook.value(self, name: Str) -> Int {
+  @evaluate(@cells.get(name) else panic("{name} is blank"))
+}
+
+pub fn Workbook.evaluate(self, content: Str) -> Int {
+  text = content.trim_prefix("=")
+  if text.to_int() is some(number) { return number }
+  if text.starts_with("SUM(") { return cells_in(text).sum(name => @value(name)) }
+  if text.strip_prefix("ROUND(") is some(product) {
+    exact = F64(@evaluate(product.trim_suffix("%)"))) / 100.0
+    return exact.round().to_int() else panic("{text} is too large")
+  }
+
+  // The last + or - is worked out last. Straight after another sign, a minus is part of a number.
+  for at in reverse 1..text.size {
+    if text[at] == '+' { return @evaluate(text[..at]) + @evaluate(text[at + 1..]) }
+    if text[at] == '-' and text[at - 1].is_digit() {
+      return @evaluate(text[..at]) - @evaluate(text[at + 1..])
+    }
+  }
+
+  if text.cut('*') is (left, some(right)) {
+    @evaluate(left) * @evaluate(right)
+  } else {
+    @value(text)
+  }
+}
+
+// Whether working out this formula would read the cell, directly or through others.
+pub fn Workbook.reads(self, formula: Str, name: Str) -> Bool {
+  cells_in(formula).any(other => other == name or @reads(@cells[other], name))
+}
+
+// The cells that a formula names, with a range spelled out.
+pub fn cells_in(formula: Str) -> List<Text> {
+  words = formula.split_in(punctuation).map(word => "{word}")
+  names = words.filter(word => word.size >= 2 and word[0].is_letter() and word[1].is_digit())
+  if not formula.contains(":") { return names }
+
+  var cells = List<Text>()
+  for row in row_of(names[0])..=row_of(names[1]) {
+    for column in names[0][0]..=names[1][0] { cells.push("{Char(column)}{row}") }
+  }
+
+  cells
+}
+
+const punctuation = ascii_set("=+-*():%")
+
+pub fn row_of(name: Str) -> Int { name[1..].to_int() else panic("{name} isn't a cell") }
+
+// The sheet's totals after these edits, with this formula typed over the right one.
+pub fn totals(sheet: Sheet, mistake: read Mistake?, edits: [Edit]) -> List<Int> {
+  var book = Workbook.new(sheet)
+  if mistake is some(wrong) { book.cells["{wrong.at}"] = wrong.formula.written() }
+  for change in edits { book.cells["{change.at}"] = "{change.number}" }
+  sheet.totals.map(total => book.value("{total.at}"))
+}
