@@ -16,23 +16,67 @@ pub type Round { pub readonly puzzle: Puzzle, pub readonly experiments: List<Exp
     experiment.seen == @puzzle.sheet.calculate(experiment.inputs, @puzzle.culprit.mistake)
   }
 
+  // The inputs are the opening ones, changed by the player's permitted edits and nothing else.
+  claim every i, experiment in @experiments {
+    @puzzle.sheet.permits(experiment.change)
+      and experiment.inputs == edited(
+        if i == 0 { @puzzle.sheet.opening } else { @experiments[i - 1].inputs },
+        experiment.change,
+      )
+  }
+
   // Rule 5: there's no way to get an extra edit.
   claim @experiments.size <= @puzzle.solution.size
 
 pub type Refusal = no_edits_left | not_permitted | unchanged
 
-pub fn Round.new(take puzzle: Puzzle) -> Round { Round { puzzle, experiments: [] } }
+pub fn Round.new(take puzzle: Puzzle) -> Round {
+  claim result.puzzle == puzzle and result.experiments.is_empty()
 
-pub fn Round.edits_left(self) -> Int { @puzzle.edit_limit() - @experiments.size }
+  Round { puzzle, experiments: [] }
+}
 
-pub fn Round.inputs(self) -> Numbers { @experiments.last()?.inputs else @puzzle.sheet.opening }
+pub fn Round.edits_left(self) -> Int {
+  // Rule 5: this is what the notebook promises, and `make_edit` claims to allow just as many.
+  claim result == @puzzle.solution.size - @experiments.size
+
+  @puzzle.edit_limit() - @experiments.size
+}
+
+// The inputs as they stood after this many edits.
+pub spec fn Round.inputs_after(self, edits: Int) -> Numbers {
+  @experiments.get(edits - 1)?.inputs else @puzzle.sheet.opening
+}
+
+pub fn Round.inputs(self) -> Numbers {
+  claim result == @inputs_after(@experiments.size)
+
+  @experiments.last()?.inputs else @puzzle.sheet.opening
+}
 
 // The numbers that were on the screen after this many edits.
 pub fn Round.seen_after(self, edits: Size) -> Numbers {
+  // Rule 4: they're what the faulty sheet gives for the inputs of the time.
+  claim result == @puzzle.sheet.calculate(@inputs_after(edits), @puzzle.culprit.mistake)
+
+  // Rule 1: they start out as the right ones.
+  claim if edits == 0 {
+    result == @puzzle.sheet.calculate(@puzzle.sheet.opening, none)
+  }
+
+  // Rule 6: after that, they're the ones that the review goes by.
+  claim if edits > 0 { result == @experiments[edits - 1].seen }
+
   if edits == 0 { @puzzle.shows(@puzzle.sheet.opening) } else { @experiments[edits - 1].seen }
 }
 
-pub fn Round.shown(self) -> Numbers { @seen_after(@experiments.size) }
+// The numbers that are on the screen now.
+pub fn Round.shown(self) -> Numbers {
+  claim if @experiments.last() is some(latest) { result == latest.seen }
+  claim result == @puzzle.sheet.calculate(@inputs(), @puzzle.culprit.mistake)
+
+  @seen_after(@experiments.size)
+}
 
 fn Round.refusal(self, change: Edit) -> Refusal? {
   if @edits_left() == 0 { return :no_edits_left }
@@ -53,7 +97,13 @@ pub fn Round.make_edit(edit self, change: Edit) {
   claim if succeeds {
     @experiments.size == old @experiments.size + 1
       and @experiments[..@experiments.size - 1] == old @experiments
+      and @experiments[@experiments.size - 1].change == change
       and @inputs() == edited((old self).inputs(), change)
+  }
+
+  // What the player saw earlier is never rewritten.
+  claim every edits in 0..=old @experiments.size {
+    @seen_after(edits) == (old self).seen_after(edits)
   }
 
   if @refusal(change) is some(reason) { fail reason }

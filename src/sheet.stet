@@ -82,6 +82,11 @@ pub fn edited(inputs: Numbers, change: Edit) -> Numbers {
 
 // Every number that the sheet shows for these inputs, with or without a mistake in it.
 pub fn Sheet.calculate(self, inputs: Numbers, mistake: read Mistake?) -> Numbers {
+  // Only the totals are worked out. Every other cell shows what was put in it.
+  claim every at: Address {
+    if not @totals.any(total => total.at == at) { result.get(at) == inputs.get(at) }
+  }
+
   var numbers = inputs
   for total in @totals {
     number = if mistake is some(wrong) and wrong.at == total.at {
