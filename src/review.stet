@@ -1,6 +1,6 @@
 // The end of a round: whether the accusation was right, and what ruled out each suspect.
-import ./formula { Address }
-import ./round { Experiment, Round }
+import ./formula { Address, Numbers }
+import ./round { Round }
 import ./suspects { Answer, Suspect }
 
 // Why a suspect can't be the fault: after one experiment, a total would have been different.
@@ -30,23 +30,32 @@ pub type Review {
 
 // Ends the round. A review has no way to edit the sheet or to accuse again.
 pub fn accuse(take round: Round, accusation: Answer) -> Review {
+  claim result.round == round and result.accusation == accusation
+
   findings = findings_of(round)
   Review { round, accusation, findings }
 }
 
+// What the sheet would have shown after this many edits, if this suspect had been planted.
+spec fn would_show(round: Round, suspect: Suspect, edits: Int) -> Numbers {
+  round.puzzle.sheet.calculate(round.inputs_after(edits), suspect.mistake)
+}
+
 spec fn is_true(alibi: Alibi, round: Round, suspect: Suspect) -> Bool {
-  experiment = round.experiments.get(alibi.experiment) else return false
-  would_show = round.puzzle.sheet.calculate(experiment.inputs, suspect.mistake)
+  if alibi.experiment >= round.experiments.size { return false }
+  edits = alibi.experiment + 1
   round.puzzle.sheet.totals.any(total => total.at == alibi.at)
-    and would_show.get(alibi.at) == alibi.predicted
-    and experiment.seen.get(alibi.at) == alibi.seen
+    and would_show(round, suspect, edits).get(alibi.at) == alibi.predicted
+    and round.seen_after(edits).get(alibi.at) == alibi.seen
     and alibi.predicted != alibi.seen
 }
 
-spec fn fits(round: Round, suspect: Suspect, experiment: Experiment) -> Bool {
-  would_show = round.puzzle.sheet.calculate(experiment.inputs, suspect.mistake)
-  every total in round.puzzle.sheet.totals {
-    would_show.get(total.at) == experiment.seen.get(total.at)
+// Whether the suspect explains every total on the screen, from the opening through this many edits.
+spec fn fits(round: Round, suspect: Suspect, through: Int) -> Bool {
+  every edits in 0..=min(through, round.experiments.size) {
+    every total in round.puzzle.sheet.totals {
+      would_show(round, suspect, edits).get(total.at) == round.seen_after(edits).get(total.at)
+    }
   }
 }
 
@@ -65,9 +74,12 @@ pub fn findings_of(round: Round) -> List<Finding> {
 
   // A suspect is left standing only if it fits every total that the player saw.
   claim every finding in result {
-    if finding.alibi is none {
-      every experiment in round.experiments { fits(round, finding.suspect, experiment) }
-    }
+    if finding.alibi is none { fits(round, finding.suspect, round.experiments.size) }
+  }
+
+  // An edit gets the credit only if the suspect still fitted until then.
+  claim every finding in result {
+    if finding.alibi is some(alibi) { fits(round, finding.suspect, alibi.experiment) }
   }
 
   round.puzzle.suspects.map(suspect => Finding { suspect, alibi: find_alibi(round, suspect) })
