@@ -35,6 +35,17 @@ pub fn App.round(self) -> read Round {
 }
 
 pub fn App.accuse(edit self, accusation: Answer) {
+  // The review is of the round that was played, and of the accusation that was made.
+  claim @phase is :reviewing(review, _)
+    and review.round == old @round()
+    and review.accusation == accusation
+
+  // Rule 7: the score counts every round, and a win only for the right cell and the right fault.
+  spec culprit = (old @round()).puzzle.culprit
+  spec is_right = accusation.at == culprit.mistake.at and accusation.fault == culprit.fault
+  claim @played == old @played + 1
+  claim @solved == old @solved + if is_right { 1 } else { 0 }
+
   :playing(desk) = @phase else panic("the round is already over")
   review = accuse(desk.round, accusation)
   @played += 1

@@ -2,7 +2,7 @@
 import ./puzzle { CaseNumber, generate }
 import ./review { accuse }
 import ./round { Round }
-import ./sheet { Edit }
+import ./sheet { Edit, Mistake, Sheet }
 import ./suspects { Answer, Fault }
 import ./workbook { totals }
 
@@ -51,7 +51,7 @@ test "the review clears a suspect just when its numbers would have differed" (
   round = play(number, moves)
   puzzle = round.puzzle
   edits = round.experiments.map(experiment => experiment.change)
-  seen = List.filled_by(edits.size, i => totals(puzzle.sheet, puzzle.culprit.mistake, edits[..=i]))
+  seen = history(puzzle.sheet, puzzle.culprit.mistake, edits)
   review = accuse(round, Answer { at: puzzle.culprit.mistake.at, fault })
   expect review.verdict().is_win() == (fault == puzzle.culprit.fault)
   expect review.findings.map(finding => finding.suspect) == puzzle.suspects
@@ -64,6 +64,32 @@ test "the review clears a suspect just when its numbers would have differed" (
   }
 }
 
+// Random edits seldom come close, so this plays all but one edit of the solution.
+test "a right answer is called lucky just when another would have shown the same" (
+  number: CaseNumber,
+  skipped: u8,
+) {
+  var round = Round.new(generate(number))
+  puzzle = copy round.puzzle
+  var edits = copy puzzle.solution
+  _ = edits.remove(Int(skipped) % edits.size)
+  for change in edits { round.make_edit(change) }
+
+  has_rival = puzzle.suspects.any(suspect => {
+    suspect.answer() != puzzle.culprit.answer()
+      and history(puzzle.sheet, suspect.mistake, edits)
+        == history(puzzle.sheet, puzzle.culprit.mistake, edits)
+  })
+
+  verdict = accuse(round, puzzle.culprit.answer()).verdict()
+  if has_rival { expect verdict is :lucky } else { expect verdict is :proved }
+}
+
+// The totals after each edit in turn.
+fn history(sheet: Sheet, mistake: Mistake, edits: [Edit]) -> List<List<Int>> {
+  List.filled_by(edits.size, i => totals(sheet, mistake, edits[..=i]))
+}
+
 test "each suspect is exposed by its giveaway, and named by the solution" (number: CaseNumber) {
   puzzle = generate(number)
   sheet = puzzle.sheet
@@ -73,10 +99,7 @@ test "each suspect is exposed by its giveaway, and named by the solution" (numbe
     expect totals(sheet, suspect.mistake, first_edit) != totals(sheet, none, first_edit)
 
     // Whoever sees these numbers can give only one answer.
-    seen = List.filled_by(
-      puzzle.edit_limit(),
-      i => totals(sheet, suspect.mistake, puzzle.solution[..=i]),
-    )
+    seen = history(sheet, suspect.mistake, puzzle.solution)
     expect answers.get_or_insert(seen, suspect.answer()) == suspect.answer()
   }
 }

@@ -28,6 +28,12 @@ pub type Review {
 }
   claim @findings == findings_of(@round)
 
+  // Each suspect has a finding, which leaves it standing just when it fits all that was seen.
+  claim @findings.map(finding => finding.suspect) == @round.puzzle.suspects
+  claim every finding in @findings {
+    (finding.alibi is none) == fits(@round, finding.suspect, @round.experiments.size)
+  }
+
 // Ends the round. A review has no way to edit the sheet or to accuse again.
 pub fn accuse(take round: Round, accusation: Answer) -> Review {
   claim result.round == round and result.accusation == accusation
@@ -103,6 +109,14 @@ pub fn Review.verdict(self) -> Verdict {
   claim (result is :proved | :lucky)
     == (@accusation.at == @round.puzzle.culprit.mistake.at
       and @accusation.fault == @round.puzzle.culprit.fault)
+  claim (result is :wrong_cell) == (@accusation.at != @round.puzzle.culprit.mistake.at)
+
+  // "No other answer" is said just when every suspect that fits is the one that was named.
+  claim (result is :proved) == every suspect in @round.puzzle.suspects {
+    if fits(@round, suspect, @round.experiments.size) {
+      suspect.mistake.at == @accusation.at and suspect.fault == @accusation.fault
+    }
+  }
 
   truth = @round.puzzle.culprit.answer()
   if @accusation.at != truth.at { return :wrong_cell }
