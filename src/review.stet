@@ -1,6 +1,8 @@
 // The end of a round: whether the accusation was right, and what ruled out each suspect.
 import ./formula { Address, Numbers }
-import ./round { Round }
+import ./puzzle { Puzzle }
+import ./round { Round, played_by_the_book }
+import ./solver { inputs_after_each, tells_apart }
 import ./suspects { Answer, Suspect }
 
 // Why a suspect can't be the fault: after one experiment, a total would have been different.
@@ -123,4 +125,31 @@ pub fn Review.verdict(self) -> Verdict {
   if @accusation.fault != truth.fault { return :wrong_fault }
   has_rival = @findings.any(finding => finding.alibi is none and finding.suspect.answer() != truth)
   if has_rival { :lucky } else { :proved }
+}
+
+// Rule 3: in every puzzle, there's a round that ends in a win with no luck in it.
+pub fn needs_no_luck(take puzzle: Puzzle) -> Bool {
+  claim result
+
+  truth = puzzle.culprit.answer()
+  round = played_by_the_book(puzzle)
+  spec sheet = round.puzzle.sheet
+  spec steps = inputs_after_each(sheet.opening, round.puzzle.solution)
+  prove steps.size == round.experiments.size
+  prove every i, inputs in steps { round.inputs_after(i + 1) == inputs }
+  prove every i, inputs in steps {
+    round.seen_after(i + 1) == sheet.calculate(inputs, round.puzzle.culprit.mistake)
+  }
+
+  prove every suspect in round.puzzle.suspects {
+    if suspect.answer() != truth {
+      tells_apart(sheet, steps, suspect.mistake, round.puzzle.culprit.mistake)
+    }
+  }
+
+  prove every suspect in round.puzzle.suspects {
+    if suspect.answer() != truth { not fits(round, suspect, round.experiments.size) }
+  }
+
+  accuse(round, truth).verdict() is :proved
 }

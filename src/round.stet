@@ -2,6 +2,7 @@
 import ./formula { Numbers }
 import ./puzzle { Puzzle }
 import ./sheet { Edit, edited }
+import ./solver { inputs_after_each }
 
 pub data Experiment {
   change: Edit,
@@ -113,8 +114,22 @@ pub fn Round.make_edit(edit self, change: Edit) {
 
 // The round as it would have gone with the puzzle's own solution.
 pub fn played_by_the_book(take puzzle: Puzzle) -> Round {
+  claim result.puzzle == old puzzle
+  claim result.experiments.map(experiment => experiment.change) == result.puzzle.solution
+  claim result.experiments.map(experiment => experiment.inputs)
+    == inputs_after_each(result.puzzle.sheet.opening, result.puzzle.solution)
+
+  spec given = puzzle
+  spec steps = inputs_after_each(puzzle.sheet.opening, puzzle.solution)
   var round = Round.new(puzzle)
-  for change in copy round.puzzle.solution {
+  for i, change in copy round.puzzle.solution {
+    invariant round.puzzle == given and round.experiments.size == i
+    invariant every j, done in round.experiments {
+      done.change == given.solution[j] and done.inputs == steps[j]
+    }
+
+    // Rule 3: the solution can really be played.
+    prove round.refusal(change) is none
     round.make_edit(change) catch reason { panic("the solution's edit was refused: {reason}") }
   }
 

@@ -6,6 +6,11 @@ import ./suspects { Answer, Suspect, trial_edits }
 
 // The inputs as they stand after each edit in turn.
 pub fn inputs_after_each(opening: Numbers, edits: [Edit]) -> List<Numbers> {
+  claim result.size == edits.size
+  claim every i, change in edits {
+    result[i] == edited(if i == 0 { opening } else { result[i - 1] }, change)
+  }
+
   var inputs = opening, steps = List<Numbers>()
   for change in edits {
     inputs = edited(inputs, change)
@@ -15,19 +20,35 @@ pub fn inputs_after_each(opening: Numbers, edits: [Edit]) -> List<Numbers> {
   steps
 }
 
-// Whether these edits are permitted, expose every suspect, and tell apart any two suspects that
-// have different answers.
+// Whether the player could make these edits, and they'd expose every suspect, and tell apart any
+// two suspects that have different answers.
 pub fn solves(sheet: Sheet, suspects: [Suspect], edits: [Edit]) -> Bool {
   steps = inputs_after_each(sheet.opening, edits)
-  edits.all(change => sheet.permits(change)) and suspects.all(one => {
+  can_be_played(sheet, edits, steps) and suspects.all(one => {
     tells_apart(sheet, steps, one.mistake, none) and suspects.all(other => {
       one.answer() == other.answer() or tells_apart(sheet, steps, one.mistake, other.mistake)
     })
   })
 }
 
-fn tells_apart(sheet: Sheet, steps: [Numbers], one: read Mistake?, other: read Mistake?) -> Bool {
-  steps.any(inputs => sheet.calculate(inputs, one) != sheet.calculate(inputs, other))
+// A round refuses an edit that's out of range, or that changes nothing.
+fn can_be_played(sheet: Sheet, edits: [Edit], steps: [Numbers]) -> Bool {
+  every i, change in edits {
+    before = if i == 0 { sheet.opening } else { steps[i - 1] }
+    sheet.permits(change) and before.get(change.at) != change.number
+  }
+}
+
+pub fn tells_apart(
+  sheet: Sheet,
+  steps: [Numbers],
+  one: read Mistake?,
+  other: read Mistake?,
+) -> Bool {
+  steps.any(inputs => {
+    (first, second) = (sheet.calculate(inputs, one), sheet.calculate(inputs, other))
+    sheet.totals.any(total => first.get(total.at) != second.get(total.at))
+  })
 }
 
 // Returns none if the search gets stuck, as it must when two suspects always behave alike.

@@ -28,6 +28,9 @@ test "a solution has to tell a pasted constant from a wrong row" {
 test "a solution can't make an edit that the player couldn't" {
   sheet = small_order()
   expect not solves(sheet, [], [set("B2", 100)])
+  expect not solves(sheet, [], [set("B2", 4)])
+  expect not solves(sheet, [], [set("B2", 5), set("C2", 11), set("B2", 5)])
+  expect solves(sheet, [], [set("B2", 5), set("B2", 4)])
 }
 
 test "there's no solution if two answers always show the same numbers" {
