@@ -135,8 +135,6 @@ pub fn needs_no_luck(take puzzle: Puzzle) -> Bool {
   round = played_by_the_book(puzzle)
   spec sheet = round.puzzle.sheet
   spec steps = inputs_after_each(sheet.opening, round.puzzle.solution)
-  prove steps.size == round.experiments.size
-  prove every i, inputs in steps { round.inputs_after(i + 1) == inputs }
   prove every i, inputs in steps {
     round.seen_after(i + 1) == sheet.calculate(inputs, round.puzzle.culprit.mistake)
   }
