@@ -1,8 +1,8 @@
 // A Session runs the view with no terminal.
 import extra/tui { Frame }
 import ./desk { Desk }
-import ./formula { Address }
 import ./helpers { small_puzzle }
+import ./player { keys_to }
 import ./puzzle { CaseNumber }
 import ./round { Round }
 import ./sheet { Unit }
@@ -189,11 +189,6 @@ test "Page Up scrolls the notebook back" {
   var app = small_game()
   expect not frame_after(edit app, "5\r6\r7\r", (80, 14)).text().contains("4 → 5")
   expect frame_after(edit app, "\x1b[5~", (80, 14)).text().contains("4 → 5")
-}
-
-// Moves the cursor from anywhere to this cell.
-fn keys_to(at: Address) -> Text {
-  "hhhhhhkkkkkkkkkk" + "l".repeat(at.column - 1) + "j".repeat(at.row - 2)
 }
 
 test "at 80 by 24 every number is in view, however large" (number: CaseNumber, choices: [u8; 9]) {

@@ -67,10 +67,15 @@ const punctuation = ascii_set("=+-*():%")
 
 pub fn row_of(name: Str) -> Int { name[1..].to_int() else panic("{name} isn't a cell") }
 
-// The sheet's totals after these edits, with this formula typed over the right one.
-pub fn totals(sheet: Sheet, mistake: read Mistake?, edits: [Edit]) -> List<Int> {
+// The sheet after these edits, with this formula typed over the right one.
+pub fn workbook_after(sheet: Sheet, mistake: read Mistake?, edits: [Edit]) -> Workbook {
   var book = Workbook.new(sheet)
   if mistake is some(wrong) { book.cells["{wrong.at}"] = wrong.formula.written() }
   for change in edits { book.cells["{change.at}"] = "{change.number}" }
+  book
+}
+
+pub fn totals(sheet: Sheet, mistake: read Mistake?, edits: [Edit]) -> List<Int> {
+  book = workbook_after(sheet, mistake, edits)
   sheet.totals.map(total => book.value("{total.at}"))
 }

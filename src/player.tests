@@ -1,0 +1,53 @@
+// Plays the game as a person does, with only the keys and a screen of 80 by 24.
+import extra/term_ui as ui
+import extra/tui { Frame }
+import ./app { App }
+import ./desk { Desk }
+import ./formula { Address }
+import ./puzzle { Puzzle }
+import ./round { Round }
+import ./sheet { Edit }
+import ./view
+
+pub type Player { app: App, session: ui.Session }
+
+pub fn Player.new(take puzzle: Puzzle) -> Player {
+  app = App { case_number: 1, is_briefing: false, phase: :playing(Desk.new(Round.new(puzzle))) }
+  Player { app, session: ui.Session.new((80, 24)) }
+}
+
+pub fn Player.frame_after(edit self, keys: Str) -> Frame {
+  @session.send_keys(keys, uses_alt: false)
+  @session.render((edit provider) => with ui.View = edit provider { view.show(edit @app) })
+}
+
+// The screen's lines after these keys, with single spaces between their words and no scroll bar.
+pub fn Player.press(edit self, keys: Str) -> List<Text> {
+  text = @frame_after(keys).text().replace("\u{a0}", " ").replace("┃", "").replace("│", "")
+  text.lines().map(line => line.words().list().join(" "))
+}
+
+// Moves the cursor from anywhere to this cell.
+pub fn keys_to(at: Address) -> Text {
+  "hhhhhhkkkkkkkkkk" + "l".repeat(at.column - 1) + "j".repeat(at.row - 2)
+}
+
+// The Esc drops the number if it was refused.
+pub fn keys_for(change: Edit) -> Text { "{keys_to(change.at)}{change.number}\r\x1b" }
+
+// Random edits seldom narrow a case down, so some are taken from its solution. Small numbers make
+// new zeros and twins, and the highest ones make the longest lines.
+pub type Move = from_solution(u8) | small(u8, Small) | any_number(u8, u16) | highest(u8)
+pub type Small = Int where 0 <= it <= 2
+
+// The edit is in range, though it may change nothing.
+pub fn Move.edit_in(self, puzzle: Puzzle) -> Edit {
+  (:from_solution(choice) | :small(choice, _) | :any_number(choice, _) | :highest(choice)) = self
+  input = puzzle.sheet.inputs[Int(choice) % puzzle.sheet.inputs.size]
+  match self {
+    :from_solution(_) => puzzle.solution[Int(choice) % puzzle.solution.size]
+    :small(_, number) => Edit { at: input.at, number }
+    :any_number(_, drawn) => Edit { at: input.at, number: Int(drawn) % (input.unit.most + 1) }
+    :highest(_) => Edit { at: input.at, number: input.unit.most }
+  }
+}
