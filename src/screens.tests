@@ -1,9 +1,10 @@
 // Generated cases are played by their keys, and each screen is compared with what the plain
 // spreadsheet in workbook.tests says it should be.
 import ./formula { Address }
-import ./player { Move, Player, keys_for }
+import ./player { Move, Player, keys_for, keys_to }
 import ./puzzle { CaseNumber, Puzzle, generate }
-import ./sheet { Edit, Mistake, Sheet }
+import ./sheet { Edit, Sheet }
+import ./suspects { Answer, Fault, Suspect }
 import ./workbook { Workbook, workbook_after }
 
 fn money(number: Int) -> Text {
@@ -93,5 +94,148 @@ test "the sheet and the notebook show what the faulty formulas give" (
 
     notebook = lines[4 + opening.size..23].join(" ")
     expect notebook.trim().ends_with("{edits.size} {notebook_entry(sheet, before, after, latest)}")
+  }
+}
+
+// The first edit after which the suspect would have shown another total, and how the review puts
+// it.
+fn alibi(puzzle: Puzzle, edits: [Edit], suspect: Suspect) -> (Int, Text)? {
+  for i, seen in books(puzzle, edits) {
+    supposed = workbook_after(puzzle.sheet, suspect.mistake, edits[..i])
+    for total in puzzle.sheet.totals {
+      (would_be, was) = (supposed.value("{total.at}"), seen.value("{total.at}"))
+      if would_be != was {
+        return (i, "{total.at} would be {money(would_be)}, not {money(was)}")
+      }
+    }
+  }
+
+  none
+}
+
+fn suspect_line(puzzle: Puzzle, suspect: Suspect, reason: Text?, accusation: Answer?) -> Text {
+  giveaway = suspect.giveaway
+  hint = "to test: open with {giveaway.at} → {written(puzzle.sheet, giveaway.at, giveaway.number)}"
+  remark = reason else if suspect == puzzle.culprit { "the planted fault" } else { hint }
+  mark = if accusation == Answer { at: suspect.mistake.at, fault: suspect.fault } {
+    " ← accused"
+  } else {
+    ""
+  }
+
+  "{suspect.mistake.at} {suspect.fault.title} {suspect.mistake.formula.written()} {remark}{mark}"
+}
+
+// The page that lists what each of these edits ruled out, as one line.
+fn expected_page(puzzle: Puzzle, edits: [Edit], accusation: Answer?) -> Text {
+  seen = books(puzzle, edits)
+  var standing = puzzle.suspects.map(suspect => (suspect, alibi(puzzle, edits, suspect)))
+  var lines = List<Text>()
+  for i, change in edits {
+    cleared = standing.filter(((_, found)) => found is some((made, _)) and made == i + 1)
+    count = "{cleared.size} of {standing.size.with_noun("suspect", "suspects")}"
+    lines.push("Edit {i + 1}: {described(puzzle.sheet, seen[i], change)} ruled out {count}")
+    for (suspect, found) in cleared {
+      lines.push(suspect_line(puzzle, suspect, found?.1, accusation))
+    }
+
+    standing.retain(entry => not cleared.has(entry))
+  }
+
+  lines.push("Still standing: {standing.size.with_noun("suspect", "suspects")}")
+  for (suspect, _) in standing { lines.push(suspect_line(puzzle, suspect, none, accusation)) }
+  lines.join(" ")
+}
+
+// Scrolls the open page to its end, and returns all that was in view from row `top` down. A long
+// line wraps, so the lines are joined.
+fn read_page(edit player: Player, top: Size) -> Text {
+  var in_view = copy player.press("")[top..23]
+  var page = copy in_view
+  loop {
+    next = copy player.press("j")[top..23]
+    if next == in_view { return page.join(" ").trim() }
+    page.push(next[next.size - 1])
+    in_view = next
+  }
+}
+
+fn expected_headline(puzzle: Puzzle, edits: [Edit], accusation: Answer) -> Text {
+  accused = "You accused {accusation.at} of a {accusation.fault.title}."
+  if accusation.at != puzzle.culprit.mistake.at { return "The culprit got away. {accused}" }
+  if accusation.fault != puzzle.culprit.fault { return "Right cell, wrong fault. {accused}" }
+  others = puzzle.suspects.filter(suspect => suspect.answer() != accusation)
+  if others.any(suspect => alibi(puzzle, edits, suspect) is none) {
+    "Right, with some luck! Other suspects also fit what you saw."
+  } else {
+    "Case closed! Your experiments left no other answer."
+  }
+}
+
+type Guess = right | right_cell(Fault) | any_total(u8, Fault)
+
+fn Guess.answer_in(self, puzzle: Puzzle) -> Answer {
+  totals = puzzle.sheet.totals
+  match self {
+    :right => puzzle.culprit.answer()
+    :right_cell(fault) => Answer { at: puzzle.culprit.mistake.at, fault }
+    :any_total(choice, fault) => Answer { at: totals[Int(choice) % totals.size].at, fault }
+  }
+}
+
+// Plays the round, and reads every page of its review.
+fn check_review(edit player: Player, puzzle: Puzzle, attempts: [Edit], accusation: Answer) {
+  var edits = List<Edit>()
+  for change in attempts {
+    if is_accepted(puzzle, edits, change) { edits.push(change) }
+    _ = player.press(keys_for(change))
+  }
+
+  lines = player.press("{keys_to(accusation.at)}a{Int(accusation.fault) + 1}\r")
+  expect lines[1] == expected_headline(puzzle, edits, accusation)
+
+  (sheet, culprit) = (puzzle.sheet, puzzle.culprit)
+  (right, wrong) = (Workbook.new(sheet), workbook_after(sheet, culprit.mistake, []))
+  name = "{culprit.mistake.at}"
+  expect lines[2]
+    == "{name} had a {culprit.fault.title}: {wrong.cells[name]} should have been {right.cells[name]}"
+
+  formulas = rows(sheet, at => {
+    content = wrong.cells["{at}"]
+    if content.to_int() is some(number) { written(sheet, at, number) } else { content }
+  })
+
+  expect lines[7..][..formulas.size] == formulas
+
+  _ = player.press("l")
+  expect read_page(edit player, 6) == expected_page(puzzle, edits, accusation)
+  _ = player.press("l")
+  expect read_page(edit player, 7) == expected_page(puzzle, puzzle.solution, none)
+}
+
+test "the review's pages say just what the player's numbers show" (
+  number: CaseNumber,
+  moves: List<Move>,
+  guess: Guess,
+) {
+  puzzle = generate(number)
+  var player = Player.new(puzzle)
+  attempts = moves.first_items(12).map(move => move.edit_in(puzzle))
+  check_review(edit player, puzzle, attempts, guess.answer_in(puzzle))
+}
+
+test "the longest numbers can be read in the review" {
+  puzzle = generate(CaseNumber(each(0..12)))
+  var player = Player.new(puzzle)
+  attempts = List.filled_by(puzzle.solution.size, i => Move.highest(u8(i)).edit_in(puzzle))
+  check_review(edit player, puzzle, attempts, puzzle.suspects[puzzle.suspects.size - 1].answer())
+}
+
+test "nothing of one round or its review is left in the next" {
+  var player = Player.new(generate(1))
+  for number in 1..=4 {
+    puzzle = generate(CaseNumber(number))
+    check_review(edit player, puzzle, puzzle.solution, puzzle.culprit.answer())
+    expect player.press("n")[0].ends_with("Solved {number} of {number}")
   }
 }
