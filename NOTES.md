@@ -16,6 +16,7 @@
 6. The review rules out a suspect only when it would have produced different numbers from those
    that I saw, so it never rules out the real fault.
 7. I win when I name the right cell and the right fault, and only then.
+8. The game never says whether a total is right, or which formula is wrong, until the review.
 
 ## Other rules
 - A count may be set from 0 to 99, money from $0 to $999, and a rate from 0% to 100%, all in whole
@@ -33,7 +34,6 @@
 - A right answer is called lucky if a suspect with another cell or fault still fits. It's a win
   all the same.
 - The review credits a suspect to the first edit that ruled it out.
-- The game never says whether a total is right until the review.
 - Cases are numbered from 0 to 4,294,967,295, and then from 0 again. They take turns at being an
   order form, a quarterly budget and an event budget.
 - Nothing is saved. The score lasts until the player quits.

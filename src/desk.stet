@@ -93,3 +93,10 @@ fn Desk.explain(self, reason: Refusal) -> Text {
     }
   }
 }
+
+pub spec fn Desk.looks_like(self, other: Desk) -> Bool {
+  @round.looks_like(other.round)
+    and @cursor == other.cursor
+    and @task == other.task
+    and @complaint == other.complaint
+}

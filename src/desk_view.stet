@@ -120,3 +120,18 @@ fn draw_cell(desk: Desk, at: Address) -> Cell {
     mark: if number > before { "▲" } else if number < before { "▼" } else { " " },
   }
 }
+
+// Rule 8: the formula bar and the cells are drawn from what the player may know, and nothing else.
+pub proof fn keeps_the_secret(one: Desk, other: Desk, at: Address) {
+  require one.looks_like(other)
+
+  claim formula_bar(one) == formula_bar(other)
+  claim if draw_cell(one, at) returns first {
+    if draw_cell(other, at) returns second { first == second }
+  }
+
+  spec before = max(one.round.experiments.size - 1, 0)
+  prove one.round.puzzle.sheet.unit_at(at) == other.round.puzzle.sheet.unit_at(at)
+  prove one.round.shown() == other.round.shown()
+  prove one.round.seen_after(before) == other.round.seen_after(before)
+}

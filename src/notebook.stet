@@ -5,21 +5,24 @@ import ./look { run }
 import ./round { Round }
 
 pub fn show(round: Round) {
+  look.line(heading(round))
   used = round.experiments.size
-  left = round.edits_left()
-  look.line([
-    run(" Notebook  ", look.strong),
-    run("○".repeat(used), look.muted),
-    run("●".repeat(left), look.editable),
-    run(" {left.with_noun("edit", "edits")} left"),
-    run(if left == 0 { ". Move to the bad total, and press a." } else { "" }),
-  ])
-
   ui.scroll_list("notebook", used, follows_end: true, takes_focus: false, i => ui.row(() => {
     ui.label("{i + 1}".pad_start(2), style: look.muted)
     ui.label(" {describe_edit(round, i)}".pad_end(18), style: look.editable)
     ui.styled_text(movements(round, i), width: :fill)
   }))
+}
+
+fn heading(round: Round) -> List<Run> {
+  left = round.edits_left()
+  [
+    run(" Notebook  ", look.strong),
+    run("○".repeat(round.experiments.size), look.muted),
+    run("●".repeat(left), look.editable),
+    run(" {left.with_noun("edit", "edits")} left"),
+    run(if left == 0 { ". Move to the bad total, and press a." } else { "" }),
+  ]
 }
 
 // Describes the round's edit at this position, as in "B2 4 → 9".
@@ -42,4 +45,13 @@ fn movements(round: Round, i: Size) -> List<Run> {
     // The no-break space keeps a cell beside its number when the line wraps.
     [run("{at}\u{a0}", look.muted), run("{sign}{distance.with_commas()}  ")]
   })
+}
+
+// Rule 8: the notebook is written from what the player may know, and nothing else.
+pub proof fn keeps_the_secret(one: Round, other: Round, i: Size) {
+  require one.looks_like(other)
+
+  claim heading(one) == heading(other)
+  claim if i < one.experiments.size { describe_edit(one, i) == describe_edit(other, i) }
+  claim if i < one.experiments.size { movements(one, i) == movements(other, i) }
 }

@@ -26,6 +26,10 @@ pub type Puzzle {
   // Rule 3: there are enough edits to find the fault without luck.
   claim solver.solves(@sheet, @suspects, @solution)
 
+  // Rule 8: the suspects and the number of edits come from the sheet, whatever was planted in it.
+  claim @suspects == lineup(@sheet)
+  claim solver.find_solution(@sheet, @suspects) == @solution
+
 // Returns none if the sheet has nowhere to hide a fault, or no sure way to find one was found.
 pub fn plant(take sheet: Sheet, choose: fn([Suspect]) -> Size) -> Puzzle? {
   suspects = lineup(sheet)

@@ -79,6 +79,15 @@ pub fn Round.shown(self) -> Numbers {
   @seen_after(@experiments.size)
 }
 
+// Whether two rounds are the same in all that the player may know. They may differ in their
+// formulas, their suspects, their fault and their solution, and so in which totals are right.
+pub spec fn Round.looks_like(self, other: Round) -> Bool {
+  @puzzle.sheet.looks_like(other.puzzle.sheet)
+    and @puzzle.solution.size == other.puzzle.solution.size
+    and @seen_after(0) == other.seen_after(0)
+    and @experiments == other.experiments
+}
+
 fn Round.refusal(self, change: Edit) -> Refusal? {
   if @edits_left() == 0 { return :no_edits_left }
   if not @puzzle.sheet.permits(change) { return :not_permitted }

@@ -106,6 +106,19 @@ pub fn Sheet.differences(self, one: Numbers, other: Numbers) -> List<Address> {
   @totals.map(total => total.at).filter(at => one.get(at) != other.get(at))
 }
 
+// Whether two sheets are the same in all but their formulas.
+pub spec fn Sheet.looks_like(self, other: Sheet) -> Bool {
+  @title == other.title
+    and @labels == other.labels
+    and @inputs == other.inputs
+    and @opening == other.opening
+    and @totals.size == other.totals.size
+    and every i, total in @totals {
+      twin = other.totals[i]
+      total.at == twin.at and total.name == twin.name and total.meaning == twin.meaning
+    }
+}
+
 // Puts a sheet together one cell at a time.
 pub fn Sheet.new(title: Str) -> Sheet {
   Sheet { title, labels: [], inputs: [], totals: [], opening: Numbers.new() }
