@@ -1,4 +1,6 @@
 // Where the player works on a round: the cursor, and whatever they're in the middle of doing.
+part desk_secret
+
 import ./arrows { Direction }
 import ./formula { Address }
 import ./round { Refusal, Round }
@@ -94,6 +96,7 @@ fn Desk.explain(self, reason: Refusal) -> Text {
   }
 }
 
+// Whether two desks are the same in all that the player may know.
 pub spec fn Desk.looks_like(self, other: Desk) -> Bool {
   @round.looks_like(other.round)
     and @cursor == other.cursor

@@ -1,0 +1,44 @@
+// Rule 8: a refusal could give the secret away too. Each of these proves, for an action that reads
+// the round, that two desks which look alike still do afterward. Nothing calls them.
+part of desk
+
+pub fn moving_keeps_the_secret(edit one: Desk, edit other: Desk, direction: Direction) {
+  proved require one.looks_like(other)
+  claim one.looks_like(other)
+
+  one.move(direction)
+  other.move(direction)
+}
+
+pub fn starting_to_type_keeps_the_secret(edit one: Desk, edit other: Desk) {
+  proved require one.looks_like(other)
+  claim one.looks_like(other)
+
+  one.start_typing()
+  other.start_typing()
+}
+
+pub fn a_digit_keeps_the_secret(edit one: Desk, edit other: Desk, digit: Char) {
+  proved require one.looks_like(other)
+  claim one.looks_like(other)
+
+  one.type_digit(digit)
+  other.type_digit(digit)
+}
+
+// An edit may show other numbers at one desk, and that's all that can tell them apart.
+pub fn an_edit_keeps_the_secret(edit one: Desk, edit other: Desk) {
+  proved require one.looks_like(other)
+  claim if one.round.shown() == other.round.shown() { one.looks_like(other) }
+
+  one.enter_number()
+  other.enter_number()
+}
+
+pub fn starting_to_accuse_keeps_the_secret(edit one: Desk, edit other: Desk) {
+  proved require one.looks_like(other)
+  claim one.looks_like(other)
+
+  one.start_accusing()
+  other.start_accusing()
+}
