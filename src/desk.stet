@@ -15,6 +15,9 @@ pub type Desk {
   pub readonly task: Task = :browsing,
   pub readonly complaint: Text? = none,  // Why the last key did nothing.
 }
+  // Rules 4 and 5: nothing at the desk swaps the puzzle, or takes an edit back.
+  claim every method { identical(@round.puzzle, old @round.puzzle) }
+  claim every method { (old @round.experiments).is_prefix_of(@round.experiments) }
 
 // The cursor stays out of the headings and the rows' names.
 const home = Address { column: 1, row: 2 }
@@ -63,6 +66,15 @@ pub fn Desk.cancel(edit self) { (@task, @complaint) = (:browsing, none) }
 
 // Makes the edit that was typed. If it's refused, the player can type another number.
 pub fn Desk.enter_number(edit self) {
+  // Rule 5: if this costs an edit, it's the one that was typed, in the cell under the cursor.
+  claim @round == old @round or {
+    @round.experiments.size == old @round.experiments.size + 1
+      and @round.experiments.last() is some(made)
+      and made.change.at == old @cursor
+      and (old @task) is :typing(typed)
+      and typed.to_int() == made.change.number
+  }
+
   :typing(digits) = @task else return
   number = digits.to_int() else return @cancel()  // Nothing was typed.
   @round.make_edit(Edit { at: @cursor, number }) catch reason {

@@ -18,6 +18,15 @@ test "q quits, and the terminal is put back" {
   expect Stdout.out.contains("Find the Bad Formula")
 }
 
+test "q quits from the sheet and from the review" {
+  run_as_written()
+  Env.arguments = ["3"]
+  (keys, text) = each(("\r", "Notebook"), ("\rlla\r", "should have been"))
+  Stdin.after(1s, keys)
+  Stdin.after(2s, "q")
+  expect main() == 0 and Terminal.mode is :normal and Stdout.out.contains(text)
+}
+
 test "the command line chooses the first case" {
   run_as_written()
   Env.arguments = ["4294967295"]
