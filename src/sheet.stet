@@ -75,6 +75,8 @@ pub fn edited(inputs: Numbers, change: Edit) -> Numbers {
     result.get(at) == if at == change.at { change.number } else { inputs.get(at) }
   }
 
+  claim if inputs.get(change.at) == change.number { result == inputs }
+
   var numbers = inputs
   numbers.set(change.at, change.number)
   numbers
