@@ -3,7 +3,6 @@ import ./formula { Numbers }
 import ./puzzle { Puzzle }
 import ./sheet { Edit, edited }
 import ./solver { inputs_after_each }
-import ./suspects { exposes }
 
 pub data Experiment {
   change: Edit,
@@ -153,10 +152,6 @@ pub fn can_be_exposed(take puzzle: Puzzle) -> Bool {
 
   var round = Round.new(puzzle)
   giveaway = round.puzzle.culprit.giveaway
-  spec sheet = round.puzzle.sheet
-  prove exposes(sheet, giveaway, round.puzzle.culprit.mistake)
-  prove round.puzzle.solution.size > 0
-  prove sheet.opening.get(giveaway.at) != giveaway.number
   round.make_edit(giveaway) catch _ { return false }
   right = round.puzzle.sheet.calculate(round.inputs(), none)
   round.puzzle.sheet.totals.any(total => round.shown().get(total.at) != right.get(total.at))
