@@ -95,9 +95,20 @@ pub fn findings_of(round: Round) -> List<Finding> {
 
 // The first experiment that contradicts the suspect gets the credit.
 fn find_alibi(round: Round, suspect: Suspect) -> Alibi? {
+  proved require round.puzzle.suspects.has(suspect)
+  claim if result is some(alibi) { is_true(alibi, round, suspect) }
+  claim fits(round, suspect, result?.experiment else round.experiments.size)
+
   sheet = round.puzzle.sheet
   for i, experiment in round.experiments {
+    // The suspect has fitted so far. Without this and the step below, the search is a long one.
+    invariant fits(round, suspect, i)
+
     predicted = sheet.calculate(experiment.inputs, suspect.mistake)
+
+    // These are the numbers that the claims speak of.
+    prove predicted == would_show(round, suspect, i + 1)
+      and experiment.seen == round.seen_after(i + 1)
     at = sheet.differences(predicted, experiment.seen).first() else continue
     seen = experiment.seen.number(at)
     return Alibi { experiment: i, at, predicted: predicted.number(at), seen }
