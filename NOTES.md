@@ -5,7 +5,9 @@
   one edit, or any set of values. The game takes the stricter reading: a single edit to the opening
   sheet is enough.
 - SPEC.md doesn't say who the suspects are. Here a suspect is one particular wrong formula in one
-  cell, and the suspects are all the faults that the game could have planted in that sheet.
+  cell, and the suspects are all the faults that the game could have planted in that sheet. So "no
+  other answer" leaves out a slip that takes two edits to expose, and one that takes $20 for 20
+  guests.
 
 ## Rules that must always hold
 1. The sheet looks perfectly right when a round opens: the fault changes none of its numbers.
