@@ -167,6 +167,13 @@ test "a suspect that's still standing comes with a first edit that would expose 
   expect lines_after("lla\rl").has("D4 pasted constant =0 to test: open with B4 → 5")
 }
 
+test "the review doesn't suggest the very edit that failed to rule a suspect out" {
+  var app = small_game("D2 =40")
+  lines = frame_after(edit app, "9\rlla\rl").text().lines()  // D2 stays at $40 under both.
+  expect lines.any(line => line.contains("Edit 1: B2 4 → 9"))
+  expect lines.any(line => line.contains("=B3*C2") and line.contains("open with C2 → $20"))
+}
+
 test "the last page plays the solution, and scrolls to its end" {
   lines = lines_after("lla\rh")
   expect lines[7] == "Edit 1: B2 4 → 9 ruled out 5 of 12 suspects ┃"
