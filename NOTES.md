@@ -19,6 +19,7 @@
    that I saw, so it never rules out the real fault.
 7. I win when I name the right cell and the right fault, and only then.
 8. The game never says whether a total is right, or which formula is wrong, until the review.
+9. An edit that the review suggests for testing a suspect would really have ruled it out.
 
 ## Other rules
 - A count may be set from 0 to 99, money from $0 to $999, and a rate from 0% to 100%, all in whole

@@ -1,8 +1,8 @@
 // Whole rounds are checked against the plain spreadsheet in workbook.tests.
-import ./puzzle { CaseNumber, generate }
-import ./review { accuse }
+import ./puzzle { CaseNumber, Puzzle, generate }
+import ./review { accuse, findings_of, way_to_test }
 import ./round { Round }
-import ./sheet { Edit, Mistake, Sheet }
+import ./sheet { Edit, Mistake, Sheet, edited }
 import ./suspects { Answer, Fault }
 import ./workbook { totals }
 
@@ -102,4 +102,29 @@ test "each suspect is exposed by its giveaway, and named by the solution" (numbe
     seen = history(sheet, suspect.mistake, puzzle.solution)
     expect answers.get_or_insert(seen, suspect.answer()) == suspect.answer()
   }
+}
+
+// Plays each edit that the review suggests. Where it has none, this tries every permitted edit.
+fn check_suggestions(puzzle: Puzzle) {
+  sheet = puzzle.sheet
+  for i, suspect in puzzle.suspects {
+    if suspect == puzzle.culprit { continue }
+    if way_to_test(puzzle, suspect) is some(change) {
+      var round = Round.new(puzzle)
+      round.make_edit(change)
+      expect findings_of(round)[i].alibi is not none
+      continue
+    }
+
+    for input in sheet.inputs {
+      for number in 0..=input.unit.most {
+        inputs = edited(sheet.opening, Edit { at: input.at, number })
+        expect sheet.calculate(inputs, suspect.mistake) == puzzle.shows(inputs)
+      }
+    }
+  }
+}
+
+test "the review suggests an edit that rules a suspect out, if there is one" (number: CaseNumber) {
+  check_suggestions(generate(number))
 }

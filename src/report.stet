@@ -2,7 +2,7 @@
 import extra/tui { Run }
 import ./look { run }
 import ./notebook { describe_edit }
-import ./review { Finding }
+import ./review { Finding, way_to_test }
 import ./round { Round }
 import ./sheet { Unit }
 import ./suspects { Answer, Suspect }
@@ -57,9 +57,9 @@ fn evidence(round: Round, finding: Finding) -> Text {
     return "{alibi.at} would be {predicted}, not {seen}"
   }
 
-  giveaway = finding.suspect.giveaway
-  unit = sheet.unit_at(giveaway.at) else panic("an edit changed a blank cell")
-  "to test: open with {giveaway.at} → {unit.format(giveaway.number)}"
+  change = way_to_test(round.puzzle, finding.suspect) else return "no one edit rules it out"
+  unit = sheet.unit_at(change.at) else panic("an edit changed a blank cell")
+  "to test: open with {change.at} → {unit.format(change.number)}"
 }
 
 fn dollars(number: Int) -> Text { Unit.dollars.format(number) }

@@ -2,6 +2,7 @@
 import ./formula { Address, Numbers }
 import ./puzzle { Puzzle }
 import ./round { Round, played_by_the_book }
+import ./sheet { Edit, edited }
 import ./solver { inputs_after_each, tells_apart }
 import ./suspects { Answer, Suspect }
 
@@ -115,6 +116,20 @@ fn find_alibi(round: Round, suspect: Suspect) -> Alibi? {
   }
 
   none
+}
+
+// A first edit that would have ruled the suspect out.
+pub fn way_to_test(puzzle: Puzzle, suspect: Suspect) -> Edit? {
+  // Rule 9: the player may make the edit, and would see a total that the suspect can't explain.
+  claim if result is some(change) {
+    inputs = edited(puzzle.sheet.opening, change)
+    seen = puzzle.sheet.calculate(inputs, puzzle.culprit.mistake)
+    predicted = puzzle.sheet.calculate(inputs, suspect.mistake)
+    puzzle.sheet.permits(change)
+      and puzzle.sheet.totals.any(total => predicted.get(total.at) != seen.get(total.at))
+  }
+
+  suspect.giveaway
 }
 
 pub fn Review.verdict(self) -> Verdict {
