@@ -4,7 +4,7 @@ import ./puzzle { Puzzle }
 import ./round { Round, played_by_the_book }
 import ./sheet { Edit, edited }
 import ./solver { inputs_after_each, tells_apart }
-import ./suspects { Answer, Suspect }
+import ./suspects { Answer, Suspect, first_edits }
 
 // Why a suspect can't be the fault: after one experiment, a total would have been different.
 pub data Alibi {
@@ -118,7 +118,7 @@ fn find_alibi(round: Round, suspect: Suspect) -> Alibi? {
   none
 }
 
-// A first edit that would have ruled the suspect out.
+// A first edit that would have ruled the suspect out, if any does.
 pub fn way_to_test(puzzle: Puzzle, suspect: Suspect) -> Edit? {
   // Rule 9: the player may make the edit, and would see a total that the suspect can't explain.
   claim if result is some(change) {
@@ -129,7 +129,13 @@ pub fn way_to_test(puzzle: Puzzle, suspect: Suspect) -> Edit? {
       and puzzle.sheet.totals.any(total => predicted.get(total.at) != seen.get(total.at))
   }
 
-  suspect.giveaway
+  // The suspect's own giveaway is the most natural, but the planted fault may answer it alike.
+  sheet = puzzle.sheet
+  candidates = [suspect.giveaway] + first_edits(sheet)
+  candidates.first_where(change => {
+    steps = [edited(sheet.opening, change)]
+    sheet.permits(change) and tells_apart(sheet, steps, suspect.mistake, puzzle.culprit.mistake)
+  })
 }
 
 pub fn Review.verdict(self) -> Verdict {

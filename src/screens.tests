@@ -3,6 +3,7 @@
 import ./formula { Address }
 import ./player { Move, Player, keys_for, keys_to }
 import ./puzzle { CaseNumber, Puzzle, generate }
+import ./review { way_to_test }
 import ./sheet { Edit, Sheet }
 import ./suspects { Answer, Fault, Suspect }
 import ./workbook { Workbook, workbook_after }
@@ -113,10 +114,15 @@ fn alibi(puzzle: Puzzle, edits: [Edit], suspect: Suspect) -> (Int, Text)? {
   none
 }
 
+// model.tests checks the edit itself.
+fn why_standing(puzzle: Puzzle, suspect: Suspect) -> Text {
+  if suspect == puzzle.culprit { return "the planted fault" }
+  change = way_to_test(puzzle, suspect) else return "no one edit rules it out"
+  "to test: open with {change.at} → {written(puzzle.sheet, change.at, change.number)}"
+}
+
 fn suspect_line(puzzle: Puzzle, suspect: Suspect, reason: Text?, accusation: Answer?) -> Text {
-  giveaway = suspect.giveaway
-  hint = "to test: open with {giveaway.at} → {written(puzzle.sheet, giveaway.at, giveaway.number)}"
-  remark = reason else if suspect == puzzle.culprit { "the planted fault" } else { hint }
+  remark = reason else why_standing(puzzle, suspect)
   mark = if accusation == Answer { at: suspect.mistake.at, fault: suspect.fault } {
     " ← accused"
   } else {

@@ -25,7 +25,7 @@ pub fn lineup(sheet: Sheet) -> List<Suspect> {
   claim every suspect in result { looks_right(sheet, suspect.mistake) }
   claim every suspect in result { exposes(sheet, suspect.giveaway, suspect.mistake) }
 
-  trials = trial_edits(sheet) + extreme_edits(sheet)
+  trials = first_edits(sheet)
   var suspects = List<Suspect>()
   for total in sheet.totals {
     for slip in slips_in_total(sheet, total) {
@@ -68,10 +68,13 @@ pub fn trial_edits(sheet: Sheet) -> List<Edit> {
   trials.filter(change => sheet.permits(change))
 }
 
-// Rounding can hide a slip from a small edit, so the ends of each input's range are tried too.
-// Trying every number would be far slower. lineup.tests does that, and finds no more.
-fn extreme_edits(sheet: Sheet) -> List<Edit> {
-  sheet.inputs.flat_map(input => [input.unit.most, 0].map(number => Edit { at: input.at, number }))
+// These stand in for every edit that the player could open with. Rounding can hide a slip from a
+// small edit, so the ends of each input's range are tried too. Trying every number would be far
+// slower. lineup.tests and model.tests do that, and find no more.
+pub fn first_edits(sheet: Sheet) -> List<Edit> {
+  trial_edits(sheet) + sheet.inputs.flat_map(input => {
+    [input.unit.most, 0].map(number => Edit { at: input.at, number })
+  })
 }
 
 // A formula with one thing wrong in it.

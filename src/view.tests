@@ -174,6 +174,12 @@ test "the review doesn't suggest the very edit that failed to rule a suspect out
   expect lines.any(line => line.contains("=B3*C2") and line.contains("open with C2 → $20"))
 }
 
+test "the review says so if no first edit tells a suspect from the planted fault" {
+  var app = small_game("D6 =0")
+  lines = frame_after(edit app, "lla\rl").text().lines()
+  expect lines.any(line => line.contains("=ROUND(D5*0%)") and line.contains("no one edit rules"))
+}
+
 test "the last page plays the solution, and scrolls to its end" {
   lines = lines_after("lla\rh")
   expect lines[7] == "Edit 1: B2 4 → 9 ruled out 5 of 12 suspects ┃"
