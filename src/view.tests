@@ -141,6 +141,10 @@ test "the review reveals the formulas that the sheet really had" {
   expect lines.has("2 Pens 4 $10 =B2*C2") and lines.has("5 Subtotal =SUM(D2:D3)")
 }
 
+test "a revealed formula doesn't take a percentage of a percentage" {
+  expect lines_after("lla\r").has("6 Discount 0% =ROUND(D5*C6)")
+}
+
 test "the review shows what each experiment ruled out, and why" {
   expect lines_after("5\rjj1\rlla1\r\x1b[C")[4..21] == [
     "Formulas [Your experiments] A sure way",
