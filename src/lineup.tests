@@ -26,11 +26,12 @@ fn typos(sheet: Sheet, book: Workbook, name: Str) -> List<Typo> {
     done = start + cell.size
     (before, after) = (formula[..start], formula[done..])
     if is_rate_or_guests(sheet, cell) {
-      found.push(Typo { fault: "pasted constant", formula: "{before}{book.value(cell)}{after}" })
+      found.push(Typo { fault: "pasted constant", formula: "{before}{book.cells[cell]}{after}" })
     }
 
     for row in 1..=max_rows {
-      if on_other_row(sheet, cell, row) is some(twin) and book.value(twin) == book.value(cell) {
+      twin = on_other_row(sheet, cell, row) else continue
+      if book.hundredths(twin) == book.hundredths(cell) {
         found.push(Typo { fault: "wrong row", formula: "{before}{twin}{after}" })
       }
     }
@@ -81,7 +82,7 @@ fn can_be_exposed(sheet: Sheet, take book: Workbook, right: Str, wrong: Str) -> 
       if number > input.unit.most { continue }
       name = "{input.at}"
       opening = replace(edit book.cells[name], "{number}")
-      if book.evaluate(right) != book.evaluate(wrong) { return true }
+      if book.hundredths(right) != book.hundredths(wrong) { return true }
       book.cells[name] = opening
     }
   }
@@ -96,7 +97,7 @@ fn expected_suspects(sheet: Sheet) -> List<Text> {
     if not content.starts_with("=") { continue }
     for typo in typos(sheet, book, name) {
       is_circular = book.reads(typo.formula, name)
-      if is_circular or book.evaluate(typo.formula) != book.value(name) { continue }
+      if is_circular or book.hundredths(typo.formula) != book.hundredths(name) { continue }
       if can_be_exposed(sheet, book, content, typo.formula) {
         expected.push("{name} {typo.fault} {typo.formula}")
       }
