@@ -80,7 +80,9 @@ fn Formula.expression(self) -> Text {
     :plus(left, right) => "{left.expression()}+{right.operand()}"
     :minus(left, right) => "{left.expression()}-{right.operand()}"
     :times(left, right) => "{left.operand()}*{right.operand()}"
-    :percent(amount, rate) => "ROUND({amount.operand()}*{rate.operand()}%)"
+    :percent(amount, :constant(rate)) => "ROUND({amount.operand()}*{rate}%)"
+    // A rate's cell has its own % sign.
+    :percent(amount, rate) => "ROUND({amount.operand()}*{rate.operand()})"
   }
 }
 

@@ -46,5 +46,6 @@ test "formulas are written as in a spreadsheet" {
   expect Formula.constant(48).written() == "=48"
   expect Formula.plus(cell("B2"), :times(cell("B3"), cell("C2"))).written() == "=B2+B3*C2"
   expect Formula.minus(cell("C2"), difference).written() == "=C2-(B2-B3)"
-  expect Formula.percent(difference, cell("C2")).written() == "=ROUND((B2-B3)*C2%)"
+  expect Formula.percent(difference, cell("C2")).written() == "=ROUND((B2-B3)*C2)"
+  expect Formula.percent(cell("B2"), :constant(5)).written() == "=ROUND(B2*5%)"
 }

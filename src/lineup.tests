@@ -130,6 +130,6 @@ test "a wrong row may read a total that's further down the sheet" {
 // The tax is 5% of $68, and rounding hides a discount of 25% from it.
 test "a slip that only a large edit exposes is a suspect" {
   puzzle = generate(780)
-  expect listed(puzzle.suspects).has("D10 wrong row =ROUND(D7*C10%)")
+  expect listed(puzzle.suspects).has("D10 wrong row =ROUND(D7*C10)")
   expect listed(puzzle.suspects) == expected_suspects(puzzle.sheet)
 }
