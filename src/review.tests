@@ -53,6 +53,21 @@ test "a right answer is only lucky while another still fits" {
   expect verdict(round, "D5", :short_range) == :lucky
 }
 
+// Case 38 has 50 guests in B7 and a fee of $50 in B5, which none of these edits touches.
+test "a case isn't closed while a fee could have been taken for the number of guests" {
+  puzzle = plant(generate(38).sheet, suspects => {
+    suspects.find_where(suspect => short_name(suspect) == "D3 =B3+C3*50") else panic("not listed")
+  })
+
+  var round = Round.new(puzzle else panic("it has no solution"))
+  for change in [set("B7", 55), set("B2", 30), set("C4", 10), set("D9", 10)] {
+    round.make_edit(change)
+  }
+
+  expect verdict(round, "D3", :pasted_constant) == :lucky
+  expect ruled_out_by(round, none) == ["D3 =B3+C3*B5", "D3 =B3+C3*50"]
+}
+
 test "a case's solution proves whichever suspect is planted" (number: CaseNumber, choice: u8) {
   sheet = generate(number).sheet
   puzzle = plant(sheet, suspects => Int(choice) % suspects.size) else panic("it has no solution")
