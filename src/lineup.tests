@@ -12,7 +12,7 @@ data Typo { fault: Text, formula: Text }
 fn typos(sheet: Sheet, book: Workbook, name: Str) -> List<Typo> {
   formula = book.cells[name]
   var found: List<Typo> = [Typo { fault: "pasted constant", formula: "={book.value(name)}" }]
-  if formula.starts_with("=SUM(") { return found + range_typos(sheet, cells_in(formula)) }
+  if formula.starts_with("=SUM(") { return found + range_typos(book, cells_in(formula)) }
 
   for at, sign in formula.bytes {
     if sign is not '+' | '-' { continue }
@@ -30,7 +30,7 @@ fn typos(sheet: Sheet, book: Workbook, name: Str) -> List<Typo> {
     }
 
     for row in 1..=max_rows {
-      twin = on_other_row(sheet, cell, row) else continue
+      twin = on_other_row(book, cell, row) else continue
       if book.hundredths(twin) == book.hundredths(cell) {
         found.push(Typo { fault: "wrong row", formula: "{before}{twin}{after}" })
       }
@@ -40,7 +40,7 @@ fn typos(sheet: Sheet, book: Workbook, name: Str) -> List<Typo> {
   found
 }
 
-fn range_typos(sheet: Sheet, cells: [Text]) -> List<Typo> {
+fn range_typos(book: Workbook, cells: [Text]) -> List<Typo> {
   var found: List<Typo> = [
     Typo { fault: "short range", formula: sum_of(cells[1..]) },
     Typo { fault: "short range", formula: sum_of(cells[..cells.size - 1]) },
@@ -48,7 +48,7 @@ fn range_typos(sheet: Sheet, cells: [Text]) -> List<Typo> {
 
   if cells.any(cell => row_of(cell) != row_of(cells[0])) { return found }
   for row in 1..=max_rows {
-    moved = cells.filter_map(cell => on_other_row(sheet, cell, row))
+    moved = cells.filter_map(cell => on_other_row(book, cell, row))
     if moved.size == cells.size {
       found.push(Typo { fault: "wrong row", formula: sum_of(moved) })
     }
@@ -64,11 +64,10 @@ fn is_rate_or_guests(sheet: Sheet, cell: Str) -> Bool {
     and (input.unit is :percent or input.name == "Guests")
 }
 
-// The cell in the same column of this row, if it's another one with the same kind of number.
-fn on_other_row(sheet: Sheet, cell: Str, row: Int) -> Text? {
+// The cell in the same column of this row, if it's another one that has a number.
+fn on_other_row(book: Workbook, cell: Str, row: Int) -> Text? {
   other = "{cell[..1]}{row}"
-  is_alike = sheet.unit_at(address(other)) == sheet.unit_at(address(cell))
-  if other != cell and is_alike { other } else { none }
+  if other != cell and book.cells.has(other) { other } else { none }
 }
 
 // Whether any single permitted edit makes the two formulas give different numbers.
@@ -131,5 +130,11 @@ test "a wrong row may read a total that's further down the sheet" {
 test "a slip that only a large edit exposes is a suspect" {
   puzzle = generate(780)
   expect listed(puzzle.suspects).has("D10 wrong row =ROUND(D7*C10)")
+  expect listed(puzzle.suspects) == expected_suspects(puzzle.sheet)
+}
+
+test "a fee may be taken for the number of guests, and the reverse" {
+  puzzle = generate(20)
+  expect listed(puzzle.suspects).has(each("D2 wrong row =B2+C2*B4", "D4 wrong row =B7+C4*B7"))
   expect listed(puzzle.suspects) == expected_suspects(puzzle.sheet)
 }
