@@ -6,8 +6,7 @@
   sheet is enough.
 - SPEC.md doesn't say who the suspects are. Here a suspect is one particular wrong formula in one
   cell, and the suspects are all the faults that the game could have planted in that sheet. So "no
-  other answer" leaves out a slip that takes two edits to expose, and one that takes $20 for 20
-  guests.
+  other answer" leaves out a slip that takes two edits to expose.
 
 ## Rules that must always hold
 1. The sheet looks perfectly right when a round opens: the fault changes none of its numbers.
@@ -30,8 +29,8 @@
   That solution is short but not always the shortest, and doesn't depend on the planted fault.
 - A "pasted constant" replaces a whole formula, or a setting in it: a rate or the number of guests.
 - A "wrong row" reads a cell, or a row's range, in the same columns and with the same opening
-  value. It may be above or below, but mustn't depend on the formula that reads it. A value includes
-  its unit, so $20 isn't taken for 20 guests or for 20%.
+  value. It may be above or below, but mustn't depend on the formula that reads it. As in any
+  spreadsheet, $20 and 20 guests are the same value, and 20% is 0.2.
 - A fault that would take two edits to expose is never planted, and isn't a suspect.
 - The player may accuse at any time, once. Any total may be accused of any fault.
 - A right answer is called lucky if a suspect with another cell or fault still fits. It's a win

@@ -65,7 +65,7 @@ test "a case isn't closed while a fee could have been taken for the number of gu
   }
 
   expect verdict(round, "D3", :pasted_constant) == :lucky
-  expect ruled_out_by(round, none) == ["D3 =B3+C3*B5", "D3 =B3+C3*50"]
+  expect ruled_out_by(round, none) == ["D3 =70", "D3 =B3+C3*B5", "D3 =B3+C3*50"]
 }
 
 test "a case's solution proves whichever suspect is planted" (number: CaseNumber, choice: u8) {

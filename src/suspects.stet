@@ -138,11 +138,12 @@ fn Scene.reference_slips(self, at: Address) -> List<Slip> {
   slips
 }
 
+// To a formula, $20 and 20 guests are the same number, but 20% is 0.2.
 fn Scene.can_be_taken_for(self, other: Address, at: Address) -> Bool {
   other.column == at.column
     and other.row != at.row
     and @readable.has(other)
-    and @sheet.unit_at(other) == @sheet.unit_at(at)
+    and (@sheet.unit_at(other) == :percent) == (@sheet.unit_at(at) == :percent)
 }
 
 fn short_ranges(first: Address, last: Address) -> List<Slip> {

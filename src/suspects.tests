@@ -47,12 +47,14 @@ test "a sum along a row may lose its first cell, or read a row with the same tot
     == ["D2 pasted constant =30", "D2 short range =SUM(C2:C2)", "D2 wrong row =SUM(B3:C3)"]
 }
 
-test "a count isn't taken for a price, even if they're the same number" {
+test "a count of 20 may be taken for $20, but not for 20%" {
   var sheet = Sheet.new("Mixed column")
   sheet.add_input(address("B2"), "Guests", :count, 20)
   sheet.add_input(address("B3"), "Ticket", :dollars, 20)
+  sheet.add_input(address("B4"), "Tax rate", :percent, 20)
   sheet.add_total(address("C4"), "Income", "guests × ticket", :times(cell("B2"), cell("B3")))
-  expect written(lineup(sheet)) == ["C4 pasted constant =400"]
+  expect written(lineup(sheet))
+    == ["C4 pasted constant =400", "C4 wrong row =B3*B3", "C4 wrong row =B2*B2"]
 }
 
 test "a trial stays within its input's range" {
