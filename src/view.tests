@@ -39,6 +39,15 @@ test "the game opens with a briefing, which can be read again" {
   expect lines_after("5\r?\x1b") == lines_after("5\r")
 }
 
+test "the briefing says all that a player needs in order to be sure" {
+  var app = App.new(1)
+  text = frame_after(edit app, "").text()
+  expect not text.contains("…")
+
+  // Each of these rules keeps some slips that look right off the list of suspects.
+  expect text.contains(each("a setting in it", "first or last", "same number", "a single edit"))
+}
+
 test "the sheet is drawn with its numbers" {
   expect lines_after("")[..10] == [
     "Case 1 Small order Find the Bad Formula",
