@@ -30,7 +30,11 @@ pub fn show() -> Bool {
       ui.label("  Totals that read a bad one go wrong too. Accuse the first in the chain.")
     })
 
-    ui.text("You always have enough edits to be sure, if you choose them well.")
+    ui.column(() => {
+      ui.text("The fault is always one that a single edit to the opening sheet can expose.")
+      ui.text("You always have enough edits to be sure, if you choose them well.")
+    })
+
     ui.text("The notebook records how far each total moved. PgUp and PgDn scroll it.")
   })
 
