@@ -110,6 +110,12 @@ test "a refused edit says why, and costs nothing" {
   expect lines_after(keys)[10] == "Notebook ●●●● 4 edits left"
 }
 
+test "a price with cents or a negative number doesn't spend an edit on another number" {
+  lines = lines_after("l{each("2.5", "2,5", "-7", ".5", "1e2", "3*4", "0000001000")}\r")
+  expect lines[10] == "Notebook ●●●● 4 edits left"
+  expect lines[1] == "C2 It has to be a whole number from $0 to $999."
+}
+
 test "the edits run out" {
   lines = lines_after("5\r6\r7\r8\r9\r")
   expect lines[1].contains("You have no edits left") and lines[4].starts_with("2 Pens 8▲")
