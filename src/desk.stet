@@ -50,6 +50,9 @@ pub fn Desk.start_typing(edit self) {
 }
 
 pub fn Desk.type_digit(edit self, digit: Char) {
+  // Rule 5: nothing that's typed is dropped, which would leave another number.
+  claim if (old @task) is :typing(before) { @task is :typing(after) and after == "{before}{digit}" }
+
   if @task is :browsing { @start_typing() }
   if edit @task is :typing(digits) and digits.size < most_digits {
     digits.push_char(digit)

@@ -116,6 +116,34 @@ test "a price with cents or a negative number doesn't spend an edit on another n
   expect lines[1] == "C2 It has to be a whole number from $0 to $999."
 }
 
+// A run of zeros makes a long text that may still be a small number.
+type Stroke = digit(u8) | zeros | symbol(u8)
+
+fn Stroke.keys(self) -> Text {
+  symbols = ".,-+*/ eajq½".char_list()
+  match self {
+    :digit(choice) => "{choice % 10}"
+    :zeros => "000000"
+    :symbol(choice) => "{symbols[Int(choice) % symbols.size]}"
+  }
+}
+
+test "an edit is spent just when all that was typed is a new number in range" (
+  first: u8,
+  second: Stroke?,
+  third: Stroke?,
+) {
+  typed = "{first % 3}{second?.keys() else ""}{third?.keys() else ""}"
+  var app = small_game()
+  _ = frame_after(edit app, "l{typed}\r")  // This is a price of $10.
+  made = app.round().experiments.map(experiment => experiment.change.number)
+  if typed.trim().to_int() is some(number) and number <= 999 and number != 10 {
+    expect made == [number]
+  } else {
+    expect made.is_empty()
+  }
+}
+
 test "the edits run out" {
   lines = lines_after("5\r6\r7\r8\r9\r")
   expect lines[1].contains("You have no edits left") and lines[4].starts_with("2 Pens 8▲")
