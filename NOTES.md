@@ -23,6 +23,8 @@
 ## Other rules
 - A count may be set from 0 to 99, money from $0 to $999, and a rate from 0% to 100%, all in whole
   numbers. A percentage is rounded to the dollar, with halves away from zero.
+- A number may be typed with its own $ or % sign. Other text, such as 2.5, is refused whole. The
+  cursor stays in its cell until a number is accepted or dropped.
 - Each edit stays in place. Putting a number back costs an edit, and entering the number that a cell
   already has is refused.
 - A case allows as many edits as the game's own solution takes, which is fewer than it has inputs.

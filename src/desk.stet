@@ -7,7 +7,7 @@ import ./round { Refusal, Round }
 import ./sheet { Edit }
 import ./suspects { Fault }
 
-pub type Task = browsing | typing(digits: Text) | accusing(Fault)
+pub type Task = browsing | typing(Text) | accusing(Fault)
 
 pub type Desk {
   pub readonly round: Round,
@@ -33,9 +33,6 @@ pub fn Desk.move(edit self, direction: Direction) {
   }
 }
 
-// This is more than any input takes, and keeps what's typed inside its cell.
-const most_digits = 6
-
 // Starts to type a new number for the cell under the cursor, if it can be edited.
 pub fn Desk.start_typing(edit self) {
   @complaint = if @round.edits_left() == 0 {
@@ -49,20 +46,20 @@ pub fn Desk.start_typing(edit self) {
   if @complaint is none { @task = :typing("") }
 }
 
-pub fn Desk.type_digit(edit self, digit: Char) {
+pub fn Desk.type_char(edit self, key: Char) {
   // Rule 5: nothing that's typed is dropped, which would leave another number.
-  claim if (old @task) is :typing(before) { @task is :typing(after) and after == "{before}{digit}" }
+  claim if (old @task) is :typing(before) { @task is :typing(after) and after == "{before}{key}" }
 
   if @task is :browsing { @start_typing() }
-  if edit @task is :typing(digits) and digits.size < most_digits {
-    digits.push_char(digit)
+  if edit @task is :typing(typed) {
+    typed.push_char(key)
     @complaint = none
   }
 }
 
-pub fn Desk.erase_digit(edit self) {
+pub fn Desk.erase_char(edit self) {
   @complaint = none
-  if edit @task is :typing(digits) { _ = digits.pop() }
+  if edit @task is :typing(typed) { _ = typed.pop() }
 }
 
 pub fn Desk.cancel(edit self) { (@task, @complaint) = (:browsing, none) }
@@ -74,19 +71,23 @@ pub fn Desk.enter_number(edit self) {
     @round.experiments.size == old @round.experiments.size + 1
       and @round.experiments.last() is some(made)
       and made.change.at == old @cursor
-      and (old @task) is :typing(typed)
-      and typed.to_int() == made.change.number
+      and made.change.number == (old self).number_typed()
   }
 
-  :typing(digits) = @task else return
-  number = digits.to_int() else return @cancel()  // Nothing was typed.
-  @round.make_edit(Edit { at: @cursor, number }) catch reason {
-    (@task, @complaint) = (:typing(""), @explain(reason))
-    return
-  }
-
+  :typing(typed) = @task else return
+  if typed.is_empty() { return @cancel() }
+  number = @number_typed() else return @refuse(:not_permitted)
+  @round.make_edit(Edit { at: @cursor, number }) catch reason { return @refuse(reason) }
   @cancel()
 }
+
+fn Desk.number_typed(self) -> Int? {
+  :typing(typed) = @task else return none
+  input = try @round.puzzle.sheet.input_at(@cursor)
+  input.unit.parse(typed)
+}
+
+fn Desk.refuse(edit self, reason: Refusal) { (@task, @complaint) = (:typing(""), @explain(reason)) }
 
 pub fn Desk.start_accusing(edit self) {
   if @round.puzzle.sheet.total_at(@cursor) is none {
@@ -104,7 +105,7 @@ fn Desk.explain(self, reason: Refusal) -> Text {
     :no_edits_left => "You have no edits left. It's time to accuse a formula."
     :unchanged => "It has that number already."
     :not_permitted => if @round.puzzle.sheet.input_at(@cursor) is some(input) {
-      "It has to be from {input.unit.range()}."
+      "It has to be a whole number from {input.unit.range()}."
     } else {
       "Only an input can be edited."
     }

@@ -18,12 +18,12 @@ pub fn starting_to_type_keeps_the_secret(edit one: Desk, edit other: Desk) {
   other.start_typing()
 }
 
-pub fn a_digit_keeps_the_secret(edit one: Desk, edit other: Desk, digit: Char) {
+pub fn typing_keeps_the_secret(edit one: Desk, edit other: Desk, key: Char) {
   proved require one.looks_like(other)
   claim one.looks_like(other)
 
-  one.type_digit(digit)
-  other.type_digit(digit)
+  one.type_char(key)
+  other.type_char(key)
 }
 
 // An edit may show other numbers at one desk, and that's all that can tell them apart.

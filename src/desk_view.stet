@@ -12,6 +12,9 @@ import ./suspects { Answer, Fault }
 // With room to spare, a column doesn't change its width at every edit.
 const narrowest_column = 9
 
+// A cell shows only the end of what's typed, if it's longer than this.
+const typing_width = 6
+
 // Returns the player's accusation, when they make it.
 pub fn show(edit desk: Desk) -> Answer? {
   look.line(formula_bar(desk))
@@ -38,7 +41,8 @@ fn browse(edit desk: Desk) {
     if arrows.is_pressed(direction) { desk.move(direction) }
   }
 
-  read_digits(edit desk)
+  // If the start of -7 or .5 were ignored, the rest would be taken for the number.
+  read_typing(edit desk, key => key is '0'..='9' | '-' | '.' | ',')
   if ui.is_pressed(:enter) { desk.start_typing() }
   if ui.is_pressed(:char('a')) { desk.start_accusing() }
   if ui.is_pressed(:char('q')) { ui.quit() }
@@ -46,8 +50,8 @@ fn browse(edit desk: Desk) {
 
 fn type_number(edit desk: Desk) {
   look.key_hints([("0-9", "type a number"), ("Enter", "spend an edit"), ("Esc", "cancel")])
-  read_digits(edit desk)
-  if ui.is_pressed(:backspace) { desk.erase_digit() }
+  read_typing(edit desk, _ => true)
+  if ui.is_pressed(:backspace) { desk.erase_char() }
   if ui.is_pressed(:enter) { desk.enter_number() }
   if ui.is_pressed(:escape) { desk.cancel() }
 }
@@ -73,10 +77,13 @@ fn name_the_fault(edit desk: Desk, chosen: Fault) -> Answer? {
   if ui.is_pressed(:enter) { Answer { at: desk.cursor, fault: chosen } } else { none }
 }
 
-fn read_digits(edit desk: Desk) {
-  for digit in "0123456789".chars {
-    if ui.is_pressed(:char(digit)) { desk.type_digit(digit) }
-  }
+fn read_typing(edit desk: Desk, is_wanted: fn(Char) -> Bool) {
+  ui.on_event(event => {
+    :key(:char(key), :plain) = event else return false
+    if not is_wanted(key) { return false }
+    desk.type_char(key)
+    true
+  })
 }
 
 // Describes the cell under the cursor. For a total, that's what it should do, and never its
@@ -98,8 +105,14 @@ fn formula_bar(desk: Desk) -> List<Run> {
 
 fn draw_cell(desk: Desk, at: Address) -> Cell {
   is_selected = at == desk.cursor
-  if is_selected and desk.task is :typing(digits) {
-    return Cell { run: run("{digits}_", Style { ..look.moved, reverse: true }) }
+  if is_selected and desk.task is :typing(typed) {
+    in_view = if typed.size > typing_width {
+      "…{typed.last_bytes(typing_width - 1)}"
+    } else {
+      typed
+    }
+
+    return Cell { run: run("{in_view}_", Style { ..look.moved, reverse: true }) }
   }
 
   round = desk.round

@@ -13,6 +13,11 @@ pub fn Unit.format(self, number: Int) -> Text {
   "{sign}{@prefix}{number.abs().with_commas()}{@suffix}"
 }
 
+// Reads a whole number, with or without the unit's sign.
+pub fn Unit.parse(self, text: Str) -> Int? {
+  text.trim().trim_prefix(@prefix).trim_suffix(@suffix).to_int()
+}
+
 pub fn Unit.range(self) -> Text { "{@format(0)} to {@format(@most)}" }
 
 pub data Label { at: Address, text: Text }

@@ -99,8 +99,8 @@ test "a number can be corrected or abandoned as it's typed" {
 
 test "a refused edit says why, and costs nothing" {
   (keys, complaint) = each(
-    ("100\r", "B2 It has to be from 0 to 99."),
-    ("99999999999999999999999\r", "B2 It has to be from 0 to 99."),
+    ("100\r", "B2 It has to be a whole number from 0 to 99."),
+    ("99999999999999999999999\r", "B2 It has to be a whole number from 0 to 99."),
     ("04\r", "B2 It has that number already."),
     ("ll5", "D2 Only an input can be edited."),
     ("jjj\r", "B5 Only an input can be edited."),
@@ -114,6 +114,18 @@ test "a price with cents or a negative number doesn't spend an edit on another n
   lines = lines_after("l{each("2.5", "2,5", "-7", ".5", "1e2", "3*4", "0000001000")}\r")
   expect lines[10] == "Notebook ●●●● 4 edits left"
   expect lines[1] == "C2 It has to be a whole number from $0 to $999."
+}
+
+test "a number may be typed with its own unit's sign, and no other" {
+  expect lines_after("l{each("$25", "\r$25")}\r")[11].starts_with("1 C2 $10 → $25 ")
+  expect lines_after("ljjjj25%\r")[11].starts_with("1 C6 0% → 25% ")
+  expect lines_after("l25%\r")[10] == "Notebook ●●●● 4 edits left"
+}
+
+test "a long text stays inside its cell, and ? still opens the briefing" {
+  expect lines_after("123456789")[4] == "2 Pens …56789_ $10 $40"
+  expect lines_after("12?").has("A good tester knows that:")
+  expect lines_after("12?\r") == lines_after("12")
 }
 
 // A run of zeros makes a long text that may still be a small number.
