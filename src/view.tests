@@ -2,8 +2,8 @@
 import extra/tui { Frame }
 import ./desk { Desk }
 import ./helpers { small_puzzle }
-import ./player { keys_to }
-import ./puzzle { CaseNumber }
+import ./player { Player, keys_to }
+import ./puzzle { CaseNumber, generate }
 import ./round { Round }
 import ./sheet { Unit }
 
@@ -261,6 +261,13 @@ test "Page Up scrolls the notebook back" {
   var app = small_game()
   expect not frame_after(edit app, "5\r6\r7\r", (80, 14)).text().contains("4 → 5")
   expect frame_after(edit app, "\x1b[5~", (80, 14)).text().contains("4 → 5")
+}
+
+test "a new edit brings the notebook back to its end" {
+  var player = Player.new(generate(3))
+  _ = player.press("j91\r92\r3\r94\r5\r96\r")
+  expect player.press("\x1b[5~").any(line => line.starts_with("1 B3 9 → 91 "))
+  expect player.press("7\r").any(line => line.starts_with("7 B3 96 → 7 "))
 }
 
 test "at 80 by 24 every number is in view, however large" (number: CaseNumber, choices: [u8; 9]) {
