@@ -12,6 +12,9 @@ pub fn show(round: Round) {
     ui.label(" {describe_edit(round, i)}".pad_end(18), style: look.editable)
     ui.styled_text(movements(round, i), width: :fill)
   }))
+
+  // The list stops following its end once the player has scrolled back.
+  if ui.has_changed("edits used", "{used}") { ui.scroll_to("notebook", used) }
 }
 
 fn heading(round: Round) -> List<Run> {
