@@ -19,6 +19,16 @@ pub type Desk {
   claim every method { identical(@round.puzzle, old @round.puzzle) }
   claim every method { (old @round.experiments).is_prefix_of(@round.experiments) }
 
+  // Rule 5: if anything costs an edit, it's the one that was typed, in the cell under the cursor.
+  claim every method {
+    @round == old @round or {
+      @round.experiments.size == old @round.experiments.size + 1
+        and @round.experiments.last() is some(made)
+        and made.change.at == old @cursor
+        and made.change.number == (old self).number_typed()
+    }
+  }
+
 // The cursor stays out of the headings and the rows' names.
 const home = Address { column: 1, row: 2 }
 
@@ -35,6 +45,12 @@ pub fn Desk.move(edit self, direction: Direction) {
 
 // Starts to type a new number for the cell under the cursor, if it can be edited.
 pub fn Desk.start_typing(edit self) {
+  // Rule 5: while an edit is left, any input can be typed in.
+  claim if @round.experiments.size < @round.puzzle.solution.size
+      and @round.puzzle.sheet.inputs.any(input => input.at == @cursor) {
+    @task is :typing(typed) and typed.is_empty()
+  }
+
   @complaint = if @round.edits_left() == 0 {
     @explain(:no_edits_left)
   } else if @round.puzzle.sheet.input_at(@cursor) is none {
@@ -50,6 +66,9 @@ pub fn Desk.type_char(edit self, key: Char) {
   // Rule 5: nothing that's typed is dropped, which would leave another number.
   claim if (old @task) is :typing(before) { @task is :typing(after) and after == "{before}{key}" }
 
+  // Nothing is spent until the number is entered.
+  claim @round == old @round
+
   if @task is :browsing { @start_typing() }
   if edit @task is :typing(typed) {
     typed.push_char(key)
@@ -58,21 +77,26 @@ pub fn Desk.type_char(edit self, key: Char) {
 }
 
 pub fn Desk.erase_char(edit self) {
+  claim @round == old @round
+
   @complaint = none
   if edit @task is :typing(typed) { _ = typed.pop() }
 }
 
-pub fn Desk.cancel(edit self) { (@task, @complaint) = (:browsing, none) }
+pub fn Desk.cancel(edit self) {
+  claim @round == old @round
+
+  (@task, @complaint) = (:browsing, none)
+}
 
 // Makes the edit that was typed. If it's refused, the player can type another number.
 pub fn Desk.enter_number(edit self) {
-  // Rule 5: if this costs an edit, it's the one that was typed, in the cell under the cursor.
-  claim @round == old @round or {
-    @round.experiments.size == old @round.experiments.size + 1
-      and @round.experiments.last() is some(made)
-      and made.change.at == old @cursor
-      and made.change.number == (old self).number_typed()
-  }
+  // Rule 5: every promised edit can be made from the desk.
+  claim (@round.experiments.size == old @round.experiments.size + 1)
+    == ((old self).number_typed() is some(wanted)
+      and old @round.experiments.size < @round.puzzle.solution.size
+      and @round.puzzle.sheet.permits(Edit { at: old @cursor, number: wanted })
+      and (old @round).inputs().get(old @cursor) != wanted)
 
   :typing(typed) = @task else return
   if typed.is_empty() { return @cancel() }
