@@ -55,6 +55,10 @@ pub fn App.accuse(edit self, accusation: Answer) {
 
 // After the highest number, the cases start again from 0.
 pub fn App.next_case(edit self) {
+  // Rules 5 and 7: a new case starts with all of its edits, and the score is kept.
+  claim @phase is :playing(desk) and desk.round.experiments.is_empty()
+  claim @played == old @played and @solved == old @solved
+
   @case_number = @case_number +% 1
   @phase = open_case(@case_number)
 }

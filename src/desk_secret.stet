@@ -1,5 +1,5 @@
-// Rule 8: a refusal could give the secret away too. Each of these proves, for an action that reads
-// the round, that two desks which look alike still do afterward. Nothing calls them.
+// Rule 8: a refusal could give the secret away too. Each of these proves, for one of the desk's
+// actions, that two desks which look alike still do afterward. Nothing calls them.
 part of desk
 
 pub fn moving_keeps_the_secret(edit one: Desk, edit other: Desk, direction: Direction) {
@@ -26,6 +26,22 @@ pub fn typing_keeps_the_secret(edit one: Desk, edit other: Desk, key: Char) {
   other.type_char(key)
 }
 
+pub fn erasing_keeps_the_secret(edit one: Desk, edit other: Desk) {
+  proved require one.looks_like(other)
+  claim one.looks_like(other)
+
+  one.erase_char()
+  other.erase_char()
+}
+
+pub fn canceling_keeps_the_secret(edit one: Desk, edit other: Desk) {
+  proved require one.looks_like(other)
+  claim one.looks_like(other)
+
+  one.cancel()
+  other.cancel()
+}
+
 // An edit may show other numbers at one desk, and that's all that can tell them apart.
 pub fn an_edit_keeps_the_secret(edit one: Desk, edit other: Desk) {
   proved require one.looks_like(other)
@@ -41,4 +57,12 @@ pub fn starting_to_accuse_keeps_the_secret(edit one: Desk, edit other: Desk) {
 
   one.start_accusing()
   other.start_accusing()
+}
+
+pub fn choosing_a_fault_keeps_the_secret(edit one: Desk, edit other: Desk, fault: Fault) {
+  proved require one.looks_like(other)
+  claim one.looks_like(other)
+
+  one.choose_fault(fault)
+  other.choose_fault(fault)
 }
