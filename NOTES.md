@@ -6,7 +6,11 @@
   sheet is enough.
 - SPEC.md doesn't say who the suspects are. Here a suspect is one particular wrong formula in one
   cell, and the suspects are all the faults that the game could have planted in that sheet. So "no
-  other answer" leaves out a slip that takes two edits to expose.
+  other answer" leaves out a slip that takes two edits to expose. The briefing says so.
+- Should a "wrong row" also include one that a zero hides, such as =B2*C3 where B2 is 0 and the
+  prices differ? Here it doesn't, and the briefing says that the row began with the same number.
+  Including them would add suspects to every order form and most event budgets. Some cases would
+  need more edits: in case 35, the solution doesn't tell D5 =B5+C5*B5 from the planted =0.
 
 ## Rules that must always hold
 1. The sheet looks perfectly right when a round opens: the fault changes none of its numbers.
@@ -38,6 +42,9 @@
 - A right answer is called lucky if a suspect with another cell or fault still fits. It's a win
   all the same.
 - The review credits a suspect to the first edit that ruled it out.
+- For a suspect that's left standing, the review suggests a first edit, or says that no one edit
+  rules it out.
+- An edit scrolls the notebook to its end.
 - Cases are numbered from 0 to 4,294,967,295, and then from 0 again. They take turns at being an
   order form, a quarterly budget and an event budget.
 - Nothing is saved. The score lasts until the player quits.
