@@ -1,16 +1,8 @@
 # Notes
 
 ## Open questions
-- SPEC.md says that a fault changes a result "for at least one permitted input". That could mean
-  one edit, or any set of values. The game takes the stricter reading: a single edit to the opening
-  sheet is enough.
-- SPEC.md doesn't say who the suspects are. Here a suspect is one particular wrong formula in one
-  cell, and the suspects are all the faults that the game could have planted in that sheet. So "no
-  other answer" leaves out a slip that takes two edits to expose. The briefing says so.
-- Should a "wrong row" also include one that a zero hides, such as =B2*C3 where B2 is 0 and the
-  prices differ? Here it doesn't, and the briefing says that the row began with the same number.
-  Including them would add suspects to every order form and most event budgets. Some cases would
-  need more edits: in case 35, the solution doesn't tell D5 =B5+C5*B5 from the planted =0.
+- Should `n` work in a review that's shown again from the logbook? The ticket only gives Esc there.
+  Here it goes on from that review's case, as in any other review.
 
 ## Rules that must always hold
 1. The sheet looks perfectly right when a round opens: the fault changes none of its numbers.
@@ -23,12 +15,16 @@
 7. I win when I name the right cell and the right fault, and only then.
 8. The game never says whether a total is right, or which formula is wrong, until the review.
 9. An edit that the review suggests for testing a suspect would really have ruled it out.
+10. However the game is stopped, my record keeps every edit and accusation whose result I saw,
+    practice aside, and I gain no extra ones.
+11. A finished round's line never changes, and agrees with its review.
+12. Nothing shown about an unfinished round gives away its fault.
 
 ## Other rules
 - A count may be set from 0 to 99, money from $0 to $999, and a rate from 0% to 100%, all in whole
   numbers. A percentage is rounded to the dollar, with halves away from zero.
 - A number may be typed with its own $ or % sign. Other text, such as 2.5, is refused whole. The
-  cursor stays in its cell until a number is accepted or dropped.
+  cursor stays in its cell until a number is accepted or dropped, and the arrows do nothing.
 - Each edit stays in place. Putting a number back costs an edit, and entering the number that a cell
   already has is refused.
 - A case allows as many edits as the game's own solution takes, which is fewer than it has inputs.
@@ -37,14 +33,35 @@
 - A "wrong row" reads a cell, or a row's range, in the same columns and with the same opening
   value. It may be above or below, but mustn't depend on the formula that reads it. As in any
   spreadsheet, $20 and 20 guests are the same value, and 20% is 0.2.
-- A fault that would take two edits to expose is never planted, and isn't a suspect.
+- A row that began with another number is never a "wrong row", even if a zero hides the difference.
+- A suspect is one wrong formula in one cell, and the suspects are the faults that could have been
+  planted in the sheet. One that would take two edits to expose is never planted.
 - The player may accuse at any time, once. Any total may be accused of any fault.
 - A right answer is called lucky if a suspect with another cell or fault still fits. It's a win
   all the same.
 - The review credits a suspect to the first edit that ruled it out.
 - For a suspect that's left standing, the review suggests a first edit, or says that no one edit
   rules it out.
+- A round was exposed at the first edit after which some total differed from what the right
+  formulas give. It was sure at the first edit after which all the suspects still standing had the
+  same cell and fault. Either may never happen, and neither depends on the accusation.
 - An edit scrolls the notebook to its end.
 - Cases are numbered from 0 to 4,294,967,295, and then from 0 again. They take turns at being an
   order form, a quarterly budget and an event budget.
-- Nothing is saved. The score lasts until the player quits.
+- Without `--record`, nothing is saved, there's no logbook, and the score lasts until the player
+  quits. With it, the score counts all the record's finished rounds.
+- A round enters the record at its first accepted edit, or at its accusation, which finishes it.
+- Each edit and accusation is saved before its result is shown. One that can't be saved is dropped
+  at no cost, with the reason, and the player is back on the sheet. If the game is killed between
+  the two, it counts, and its result is there when the round is opened again.
+- Opening an unfinished round resumes it. Opening a finished case by its number is practice, which
+  changes neither the record nor the score. `n` skips finished cases.
+- With no case number, the game resumes the unfinished round that was edited last. If there's none,
+  it opens what `n` would after the round that was finished last, or else a random case.
+- A missing record is created as the game starts. An empty file isn't a record. One that has been
+  cut short, changed or added to is damaged.
+- A record that's moved, replaced or changed while its game runs can't be saved to until it's back.
+- The report and the logbook list rounds in the order that they entered the record. The logbook
+  opens at the first.
+- Leaving a practice round for one in the logbook drops it.
+- `--report` can't be given with `--record` or a case number.
