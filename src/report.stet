@@ -2,13 +2,28 @@
 import extra/tui { Run }
 import ./look { run }
 import ./notebook { describe_edit }
-import ./review { Finding, way_to_test }
+import ./review { Finding, Review, way_to_test }
 import ./round { Round }
 import ./sheet { Unit }
 import ./suspects { Answer, Suspect }
 
-// `accusation` is marked wherever it comes up.
-pub fn lines(round: Round, findings: [Finding], accusation: Answer?) -> List<List<Run>> {
+// Says which edit exposed the fault, and which made it sure.
+pub fn summary(review: Review) -> Text {
+  " {name_edit(review.exposed_at())} exposed the fault. {name_edit(review.sure_at())} made it sure."
+}
+
+fn name_edit(number: Size?) -> Text {
+  if number is some(edits) { "Edit {edits}" } else { "No edit" }
+}
+
+// `accusation` is marked wherever it comes up, and so are the edits numbered `exposed` and `sure`.
+pub fn lines(
+  round: Round,
+  findings: [Finding],
+  accusation: Answer? = none,
+  exposed: Size? = none,
+  sure: Size? = none,
+) -> List<List<Run>> {
   var report = List<List<Run>>(), standing = findings.size
   for i in 0..round.experiments.size {
     cleared = findings.filter(finding => finding.alibi?.experiment == i)
@@ -17,6 +32,11 @@ pub fn lines(round: Round, findings: [Finding], accusation: Answer?) -> List<Lis
       run(describe_edit(round, i), look.editable),
       run("  ruled out {cleared.size} of {standing.with_noun("suspect", "suspects")}", look.strong),
     ])
+
+    if exposed == i + 1 { report.push([run(exposure(round, i), look.moved)]) }
+    if sure == i + 1 {
+      report.push([run("   This made it sure: one answer was left.", look.good)])
+    }
 
     report.append(cleared.map(finding => describe(round, finding, accusation)))
     standing -= cleared.size
@@ -28,6 +48,14 @@ pub fn lines(round: Round, findings: [Finding], accusation: Answer?) -> List<Lis
   ])
   report.append(remaining.map(finding => describe(round, finding, accusation)))
   report
+}
+
+fn exposure(round: Round, i: Size) -> Text {
+  at = round.puzzle.culprit.mistake.at
+  experiment = round.experiments[i]
+  seen = dollars(experiment.seen.number(at))
+  right = dollars(round.puzzle.sheet.calculate(experiment.inputs, none).number(at))
+  "   This exposed the fault: {at} showed {seen} and should have shown {right}."
 }
 
 fn describe(round: Round, finding: Finding, accusation: Answer?) -> List<Run> {

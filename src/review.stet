@@ -159,6 +159,63 @@ pub fn Review.verdict(self) -> Verdict {
   if has_rival { :lucky } else { :proved }
 }
 
+// Whether some total on the screen wasn't what the right formulas give, after this many edits.
+spec fn shows_a_wrong_total(round: Round, edits: Size) -> Bool {
+  right = round.puzzle.sheet.calculate(round.inputs_after(edits), none)
+  round.puzzle.sheet.totals.any(
+    total => round.seen_after(edits).get(total.at) != right.get(total.at)
+  )
+}
+
+// The edit that exposed the fault, counted from 1.
+pub fn Review.exposed_at(self) -> Size? {
+  claim if result is some(edits) {
+    1 <= edits <= @round.experiments.size and shows_a_wrong_total(@round, edits)
+  }
+
+  claim every edits in 1..(result else @round.experiments.size + 1) {
+    not shows_a_wrong_total(@round, edits)
+  }
+
+  sheet = @round.puzzle.sheet
+  for i, experiment in @round.experiments {
+    right = sheet.calculate(experiment.inputs, none)
+    if not sheet.differences(experiment.seen, right).is_empty() { return i + 1 }
+  }
+
+  none
+}
+
+// Whether all the suspects that fit this many edits have the planted fault's cell and kind.
+spec fn leaves_one_answer(round: Round, edits: Int) -> Bool {
+  every suspect in round.puzzle.suspects {
+    if fits(round, suspect, edits) { suspect.answer() == round.puzzle.culprit.answer() }
+  }
+}
+
+// The edit after which the player could be sure, counted from 1. The planted fault is never ruled
+// out, so that's when the last suspect with another answer was.
+pub fn Review.sure_at(self) -> Size? {
+  claim if result is some(edits) {
+    1 <= edits <= @round.experiments.size and leaves_one_answer(@round, edits)
+  }
+
+  claim every edits in 1..(result else @round.experiments.size + 1) {
+    not leaves_one_answer(@round, edits)
+  }
+
+  truth = @round.puzzle.culprit.answer()
+  for i in 0..@round.experiments.size {
+    is_sure = @findings.all(finding => {
+      finding.suspect.answer() == truth or (finding.alibi is some(alibi) and alibi.experiment <= i)
+    })
+
+    if is_sure { return i + 1 }
+  }
+
+  none
+}
+
 // Rule 3: in every puzzle, there's a round that ends in a win with no luck in it.
 pub fn needs_no_luck(take puzzle: Puzzle) -> Bool {
   claim result

@@ -73,3 +73,20 @@ test "a case's solution proves whichever suspect is planted" (number: CaseNumber
   puzzle = plant(sheet, suspects => Int(choice) % suspects.size) else panic("it has no solution")
   expect accuse(played_by_the_book(puzzle), puzzle.culprit.answer()).verdict() == :proved
 }
+
+// The edits that exposed the fault and made it sure. The accusation is a wrong one.
+fn measures(edits: [Edit]) -> (Size?, Size?) {
+  review = accuse(after(edits), Answer { at: address("D2"), fault: :wrong_sign })
+  (review.exposed_at(), review.sure_at())
+}
+
+test "a round may be exposed before it's sure, or never" {
+  expect measures([]) == (none, none)
+  expect measures([set("B2", 5)]) == (none, none)
+  expect measures([set("B4", 1)]) == (1, none)
+  expect measures([set("B4", 1), set("B2", 5), set("B3", 7)]) == (1, 2)
+}
+
+test "a round stays exposed when the number is put back" {
+  expect measures([set("B4", 1), set("B4", 0)]) == (1, none)
+}

@@ -20,7 +20,7 @@ pub fn show(review: Review, edit page: Page) -> Bool {
   ui.label("")
   match page {
     :formulas => show_formulas(review.round.puzzle)
-    :experiments => scroll(page, report.lines(review.round, review.findings, review.accusation))
+    :experiments => show_experiments(review)
     :solution => show_solution(review.round.puzzle)
   }
 
@@ -50,10 +50,19 @@ fn scroll(page: Page, lines: [List<Run>]) {
   }
 }
 
+fn show_experiments(review: Review) {
+  ui.label(report.summary(review))
+  (exposed, sure) = (review.exposed_at(), review.sure_at())
+  scroll(
+    :experiments,
+    report.lines(review.round, review.findings, review.accusation, exposed, sure),
+  )
+}
+
 fn show_solution(puzzle: Puzzle) {
   round = played_by_the_book(puzzle)
   ui.label(" These edits find the fault, whichever suspect it is.", style: look.muted)
-  scroll(:solution, report.lines(round, findings_of(round), none))
+  scroll(:solution, report.lines(round, findings_of(round)))
 }
 
 fn headline(review: Review) -> List<Run> {

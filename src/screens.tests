@@ -6,7 +6,7 @@ import ./puzzle { CaseNumber, Puzzle, generate }
 import ./review { way_to_test }
 import ./sheet { Edit, Sheet }
 import ./suspects { Answer, Fault, Suspect }
-import ./workbook { Workbook, workbook_after }
+import ./workbook { Workbook, totals, workbook_after }
 
 fn money(number: Int) -> Text {
   if number < 0 { "-${(-number).with_commas()}" } else { "${number.with_commas()}" }
@@ -132,15 +132,56 @@ fn suspect_line(puzzle: Puzzle, suspect: Suspect, reason: Text?, accusation: Ans
   "{suspect.mistake.at} {suspect.fault.title} {suspect.mistake.formula.written()} {remark}{mark}"
 }
 
-// The page that lists what each of these edits ruled out, as one line.
+// The first edit after which some total differed from what the right formulas give.
+fn exposing_edit(puzzle: Puzzle, edits: [Edit]) -> Int? {
+  for made in 1..=edits.size {
+    seen = totals(puzzle.sheet, puzzle.culprit.mistake, edits[..made])
+    if seen != totals(puzzle.sheet, none, edits[..made]) { return made }
+  }
+
+  none
+}
+
+// The first edit after which all the suspects still standing had the same cell and fault.
+fn sure_edit(puzzle: Puzzle, edits: [Edit]) -> Int? {
+  var standing = copy puzzle.suspects
+  for made in 1..=edits.size {
+    seen = totals(puzzle.sheet, puzzle.culprit.mistake, edits[..made])
+    standing.retain(suspect => totals(puzzle.sheet, suspect.mistake, edits[..made]) == seen)
+    if standing.all(suspect => suspect.answer() == standing[0].answer()) { return made }
+  }
+
+  none
+}
+
+fn expected_summary(puzzle: Puzzle, edits: [Edit]) -> Text {
+  exposed = exposing_edit(puzzle, edits).map(made => "Edit {made}") else "No edit"
+  sure = sure_edit(puzzle, edits).map(made => "Edit {made}") else "No edit"
+  "{exposed} exposed the fault. {sure} made it sure."
+}
+
+fn exposure_line(puzzle: Puzzle, edits: [Edit]) -> Text {
+  name = "{puzzle.culprit.mistake.at}"
+  seen = money(workbook_after(puzzle.sheet, puzzle.culprit.mistake, edits).value(name))
+  right = money(workbook_after(puzzle.sheet, none, edits).value(name))
+  expect seen != right
+  "This exposed the fault: {name} showed {seen} and should have shown {right}."
+}
+
+// The page that lists what each of these edits ruled out, as one line. With an accusation, they're
+// the player's own edits, so the two measures are marked.
 fn expected_page(puzzle: Puzzle, edits: [Edit], accusation: Answer?) -> Text {
   seen = books(puzzle, edits)
   var standing = puzzle.suspects.map(suspect => (suspect, alibi(puzzle, edits, suspect)))
   var lines = List<Text>()
+  exposed = if accusation is none { none } else { exposing_edit(puzzle, edits) }
+  sure = if accusation is none { none } else { sure_edit(puzzle, edits) }
   for i, change in edits {
     cleared = standing.filter(((_, found)) => found is some((made, _)) and made == i + 1)
     count = "{cleared.size} of {standing.size.with_noun("suspect", "suspects")}"
     lines.push("Edit {i + 1}: {described(puzzle.sheet, seen[i], change)} ruled out {count}")
+    if exposed == i + 1 { lines.push(exposure_line(puzzle, edits[..=i])) }
+    if sure == i + 1 { lines.push("This made it sure: one answer was left.") }
     for (suspect, found) in cleared {
       lines.push(suspect_line(puzzle, suspect, found?.1, accusation))
     }
@@ -181,11 +222,11 @@ fn expected_headline(puzzle: Puzzle, edits: [Edit], accusation: Answer) -> Text 
 type Guess = right | right_cell(Fault) | any_total(u8, Fault)
 
 fn Guess.answer_in(self, puzzle: Puzzle) -> Answer {
-  totals = puzzle.sheet.totals
+  cells = puzzle.sheet.totals
   match self {
     :right => puzzle.culprit.answer()
     :right_cell(fault) => Answer { at: puzzle.culprit.mistake.at, fault }
-    :any_total(choice, fault) => Answer { at: totals[Int(choice) % totals.size].at, fault }
+    :any_total(choice, fault) => Answer { at: cells[Int(choice) % cells.size].at, fault }
   }
 }
 
@@ -213,8 +254,8 @@ fn check_review(edit player: Player, puzzle: Puzzle, attempts: [Edit], accusatio
 
   expect lines[7..][..formulas.size] == formulas
 
-  _ = player.press("l")
-  expect read_page(edit player, 6) == expected_page(puzzle, edits, accusation)
+  expect player.press("l")[6] == expected_summary(puzzle, edits)
+  expect read_page(edit player, 7) == expected_page(puzzle, edits, accusation)
   _ = player.press("l")
   expect read_page(edit player, 7) == expected_page(puzzle, puzzle.solution, none)
 }

@@ -23,9 +23,9 @@ fn small_game(culprit: Str = "D5 =SUM(D2:D3)") -> App {
 }
 
 // The lines of the small game's screen after these keys, with single spaces between their words.
-fn lines_after(keys: Str) -> List<Text> {
+fn lines_after(keys: Str, rows: Int = 24) -> List<Text> {
   var app = small_game()
-  frame_after(edit app, keys)
+  frame_after(edit app, keys, (80, rows))
     .text()
     .lines()
     .map(line => line.replace("\u{a0}", " ").words().list().join(" "))
@@ -201,9 +201,11 @@ test "a revealed formula doesn't take a percentage of a percentage" {
 }
 
 test "the review shows what each experiment ruled out, and why" {
-  expect lines_after("5\rjj1\rlla1\r\x1b[C")[4..21] == [
+  keys = "5\rjj1\rlla1\r\x1b[C"
+  expect lines_after(keys, rows: 25)[4..24] == [
     "Formulas [Your experiments] A sure way",
     "",
+    "Edit 2 exposed the fault. Edit 2 made it sure.",
     "Edit 1: B2 4 → 5 ruled out 5 of 12 suspects",
     "D2 pasted constant =40 D2 would be $40, not $50",
     "D2 wrong row =B3*C2 D2 would be $40, not $50",
@@ -211,6 +213,8 @@ test "the review shows what each experiment ruled out, and why" {
     "D5 pasted constant =100 D5 would be $100, not $110",
     "D7 pasted constant =100 D7 would be $100, not $110",
     "Edit 2: B4 0 → 1 ruled out 6 of 7 suspects",
+    "This exposed the fault: D5 showed $110 and should have shown $113.",
+    "This made it sure: one answer was left.",
     "D3 pasted constant =60 D5 would be $113, not $110",
     "D4 pasted constant =0 D4 would be $0, not $3 ← accused",
     "D6 pasted constant =0 D5 would be $113, not $110",
