@@ -1,6 +1,9 @@
 // What several modules' tests share.
 import ./formula { Address, Formula, address }
-import ./puzzle { Puzzle, plant }
+import ./puzzle { CaseNumber, Puzzle, generate, plant }
+import ./record { Outcome, Record, Step }
+import ./review { accuse }
+import ./round { Round }
 import ./sheet { Edit, Sheet }
 import ./suspects { Suspect }
 
@@ -53,4 +56,22 @@ pub fn small_puzzle(culprit: Str) -> Puzzle {
 
 pub fn short_name(suspect: Suspect) -> Text {
   "{suspect.mistake.at} {suspect.mistake.formula.written()}"
+}
+
+pub fn editing(case_number: CaseNumber, name: Str, number: Int) -> Step {
+  allowed = generate(case_number).edit_limit()
+  Step { case_number, allowed, action: :edited(set(name, number)) }
+}
+
+// A lucky win, with no edits.
+pub fn accusing(case_number: CaseNumber) -> Step {
+  puzzle = generate(case_number)
+  outcome = Outcome.of(accuse(Round.new(puzzle), puzzle.culprit.answer()))
+  Step { case_number, allowed: puzzle.edit_limit(), action: :accused(outcome) }
+}
+
+pub fn record_of(steps: [Step]) -> Record {
+  var record = Record.new()
+  for step in steps { record.add(step) }
+  record
 }
