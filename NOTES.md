@@ -59,7 +59,7 @@
 - With no case number, the game resumes the unfinished round that was edited last. If there's none,
   it opens what `n` would after the round that was finished last, or else a random case.
 - A missing record is created as the game starts. An empty file isn't a record. One that has been
-  cut short, changed or added to is damaged.
+  cut short, changed or added to is damaged. A game won't start on one that it may not write.
 - A record that's moved, replaced or changed while its game runs can't be saved to until it's back.
 - The report and the logbook list rounds in the order that they entered the record. The logbook
   opens at the first.

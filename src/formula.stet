@@ -1,4 +1,5 @@
 // Cell addresses, the numbers in a sheet's cells, and the formulas that read them.
+import json { Json }
 
 pub const max_columns = 7
 pub const max_rows = 11
@@ -7,6 +8,8 @@ pub type Column = Int where 0 <= it < max_columns  // Column A is 0.
 pub type Row = Int where 1 <= it <= max_rows
 
 pub data Address { column: Column, row: Row }
+
+pub Address is Json
 
 pub fn column_name(column: Column) -> Text { "{Char(u8(Int('A') + column))}" }
 

@@ -1,5 +1,6 @@
 // One trainee's rounds. Making a case takes milliseconds, so an entry holds all that the report and
 // the logbook say of it, and only a round that's opened is played again.
+import json { Json }
 import ./puzzle { CaseNumber, generate }
 import ./review { Review, Verdict }
 import ./round { Round }
@@ -23,6 +24,8 @@ pub type Action = edited(Edit) | accused(Outcome)
 
 // One thing that the trainee did, in a case that allows this many edits.
 pub data Step { case_number: CaseNumber, allowed: Size, action: Action }
+
+pub Step is Json { is_saved = true }
 
 pub data Entry {
   case_number: CaseNumber,

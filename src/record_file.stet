@@ -1,0 +1,138 @@
+// Keeps a record on disk, as a header and then a line of JSON for each step.
+//
+// A game locks the file itself, whatever name it's given by, so the file is changed in place and
+// never replaced. The header says how many bytes of lines count, and has their checksum. It lies
+// within one sector, so a write of it is all or nothing.
+import crc
+import io
+import json
+import ./record { Record, Step }
+
+pub table Problem | message: LogLine {
+  not_a_record    | "isn't a record"
+  damaged         | "is damaged"
+  in_use          | "is in use by another game"
+}
+
+// The size and the checksum of the lines that count.
+data Seal { size: Size = 0, checksum: u32 = 0 }
+
+fn Seal.after(self, lines: [u8]) -> Seal {
+  Seal { size: @size + lines.size, checksum: crc.crc32(@checksum, lines) }
+}
+
+// During a save, anything may follow the lines that count. Otherwise nothing may.
+type Stage = rest | save
+
+const title = "Find the Bad Formula training record, version 1: "
+
+fn header(seal: Seal, stage: Stage) -> Text {
+  "{title}{seal.size.zero_pad(17)} {seal.checksum.hex(8)} {stage.name}\n"
+}
+
+const header_size = header(Seal {}, :rest).size
+
+fn decode(contents: [u8]) -> (Record, Seal) {
+  rest = contents.strip_prefix(title) else fail Problem.not_a_record
+  size = rest.cut(' ').0.parse_digits(10) else fail Problem.damaged
+  if size > contents.size - header_size { fail Problem.damaged }
+  lines = contents[header_size..][..size]
+  seal = Seal {}.after(lines)
+  is_whole = contents.starts_with(header(seal, :save))
+    or (contents.starts_with(header(seal, :rest)) and contents.size == header_size + size)
+  if not is_whole { fail Problem.damaged }
+
+  var record = Record.new()
+  for line in (lines.utf8() else fail Problem.damaged).lines() {
+    step = json.decode_saved<Step>(line) catch _ { fail Problem.damaged }
+    if not record.allows(step) { fail Problem.damaged }
+    record.add(step)
+  }
+
+  (record, seal)
+}
+
+fn open_to_read(path: Path) -> io.File {
+  file = io.open(path)
+  if file.stat().kind is not :file { fail Problem.not_a_record }
+  file
+}
+
+// Reads a record that a game may have open.
+pub fn read(path: Path) -> Record {
+  claim never uses files except [files.read]
+
+  file = open_to_read(path)
+  var previous: List<u8>? = none
+  loop {
+    contents = file.read_all() catch io.Error { reason: :changed, .. } { continue }
+    decoded = decode(contents) catch problem {
+      // A read that overlaps a save can look damaged, but the next one then differs from it.
+      if previous == contents { fail problem }
+      previous = contents
+      continue
+    }
+
+    return decoded.0
+  }
+}
+
+// A record, and where it's saved.
+pub type RecordFile { pub readonly record: Record, seal: Seal, path: Path, identity: io.Stat }
+
+// Opens a record for a game, or begins one. Other games are kept out until the lock is dropped.
+pub fn open(path: Path) -> (RecordFile, io.Lock) {
+  if not io.exists(path) {
+    io.save_new(path, header(Seal {}, :rest)) catch io.Error { reason: :exists, .. } {}
+  }
+
+  file = open_to_read(path)
+  lock = io.lock(path, 0s) catch io.Error { reason: :busy, .. } { fail Problem.in_use }
+  (record, seal) = decode(file.read_all())
+
+  // The last game may have been killed before its sync, and this one will show what it wrote.
+  io.sync(path)
+  (RecordFile { record, seal, path, identity: file.stat() }, lock)
+}
+
+// Saves the step, which is durable once this returns.
+pub fn RecordFile.add(edit self, step: Step) {
+  require @record.allows(step)
+
+  line = "{json.encode(step)}\n"
+  @append(line) catch e {
+    // Takes back whatever was written. If this fails too, the next save does it.
+    as_cleanup(() => @append("")) catch _ {}
+    fail e
+  }
+
+  @seal = @seal.after(line)
+  @record.add(step)
+}
+
+// Makes the file hold the sealed lines and then this one. If it stops at any point, the file reads
+// as it did before, or with the whole line.
+fn RecordFile.append(self, line: [u8]) {
+  file = io.open_to_write(@path, create: false)
+  if not @is_intact(file) { fail file.error(:changed) }
+  write_header(file, @seal, :save)
+
+  end = header_size + @seal.size
+  file.resize(end)
+  file.write_at(end, line)
+  file.sync()
+  write_header(file, @seal.after(line), :rest)
+}
+
+// Whether this is the file that was locked, and it still has the sealed lines.
+fn RecordFile.is_intact(self, file: io.File) -> Bool {
+  file.stat().is_same_file(@identity)
+    and file.read_exact(0, header_size + @seal.size) is some(contents)
+    and contents.starts_with(title)
+    and Seal {}.after(contents[header_size..]) == @seal
+}
+
+fn write_header(file: io.File, seal: Seal, stage: Stage) {
+  file.write_at(0, header(seal, stage))
+  file.sync()
+}

@@ -1,0 +1,138 @@
+import file_details
+import system { FakeDisk }
+import ./helpers { accusing, editing, record_of }
+
+with Fs, Disk, FileInfo, FileControl = FakeDisk.new()
+
+// Enough steps to fill several sectors.
+fn some_steps() -> List<Step> {
+  [
+    editing(3, "C4", 20),
+    accusing(4),
+    editing(6, "C5", 20),
+    editing(3, "B2", 14),
+    accusing(5),
+    accusing(3),
+  ]
+}
+
+fn save_all(wanted: [Step]) {
+  var (file, _lock) = open("record")
+  for step in wanted { file.add(step) }
+}
+
+test "a missing file begins an empty record" {
+  expect open("record").0.record == Record.new()
+  expect read("record") == Record.new()
+}
+
+test "a record is read back as it was saved, however many games it took" {
+  steps = some_steps()
+  split = each(0..=steps.size)
+  save_all(steps[..split])
+  save_all(steps[split..])
+  expect read("record") == record_of(steps)
+}
+
+test "a record that's open can be read, but not opened again by any name" {
+  steps = some_steps()
+  save_all(steps)
+  file_details.make_symlink("record", "link")
+  _game = open("record")
+  expect read("record") == record_of(steps)
+  expect open("record") fails Problem.in_use
+  expect open("link") fails Problem.in_use
+}
+
+fn expect_refusal(contents: [u8], problem: Problem) {
+  Fs.files["record"] = copy contents
+  expect read("record") fails Problem(found) and found == problem
+  expect open("record") fails Problem(found) and found == problem
+  expect Fs.files["record"] == contents
+}
+
+test "another kind of file is refused, and left as it was" {
+  expect_refusal(each("", "hello", "hello\n"), :not_a_record)
+}
+
+test "a record is refused if any byte is changed, or if it's cut short or added to" {
+  steps = some_steps()
+  save_all(steps[..2])
+  whole = copy Fs.files["record"]
+  for at in 0..whole.size {
+    problem = if at < title.size { Problem.not_a_record } else { Problem.damaged }
+    var changed = copy whole
+    changed[at] ^= 1
+    expect_refusal(changed, problem)
+    expect_refusal(whole[..at], problem)
+  }
+
+  expect_refusal(concat([whole, "\n"]), :damaged)
+}
+
+test "a right checksum doesn't excuse a step that can't be" {
+  line = "{json.encode(accusing(3))}\n"
+  lines = each("hello\n", line.repeat(2))
+  expect_refusal("{header(Seal {}.after(lines), :rest)}{lines}", :damaged)
+}
+
+test "a save that fails at any point leaves the file as it was, and can be tried again" {
+  steps = some_steps()
+  save_all(steps[..5])
+  before = copy Fs.files["record"]
+  var (file, _lock) = open("record")
+  Fs.failing_changes = [each(0..7)]
+  expect file.add(steps[5]) fails io.Error { .. }
+  expect Fs.files["record"] == before and file.record == record_of(steps[..5])
+
+  file.add(steps[5])
+  Disk.restart(0)
+  expect read("record") == record_of(steps)
+}
+
+test "a power cut at any point keeps what was saved, and at most the step that was being saved" {
+  steps = some_steps()
+  var saved = 0
+  Fs.garbles_torn_writes = true
+  Disk.power_loss_after = each(0..55)
+  {
+    var (file, _lock) = open("record")
+    for step in steps {
+      file.add(step)
+      saved += 1
+    }
+  } catch _ {}
+
+  Disk.restart(each(0..6))
+  kept = copy open("record").0.record
+  if kept != record_of(steps[..saved]) { saved += 1 }
+  expect kept == record_of(steps[..saved])
+
+  save_all(steps[saved..])
+  expect read("record") == record_of(steps)
+}
+
+test "nothing is saved to a file that was replaced or changed during the game" {
+  steps = some_steps()
+  save_all(steps[..2])
+  whole = copy Fs.files["record"]
+  var (file, _lock) = open("record")
+  if each(true, false) {
+    io.save("record", whole)
+  } else {
+    io.open_to_write("record").write_at(each(0, header_size), "hello")
+  }
+
+  before = copy Fs.files["record"]
+  expect file.add(steps[2]) fails io.Error { reason: :changed, .. }
+  expect Fs.files["record"] == before
+}
+
+test "a record that's made read-only can be read, and saved to once it can be written" {
+  var (file, _lock) = open("record")
+  file_details.chmod("record", 0o444)
+  expect read("record") == Record.new()
+  expect file.add(accusing(3)) fails io.Error { reason: :denied, .. }
+  file_details.chmod("record", 0o644)
+  file.add(accusing(3))
+}
