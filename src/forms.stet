@@ -207,7 +207,11 @@ fn event_budget(edit rng: random.Rng) -> Sheet {
   sheet
 }
 
-pub type Form = order_form | quarterly_budget | event_budget
+pub table Form     | title: Str {
+  order_form       | "order form"
+  quarterly_budget | "quarterly budget"
+  event_budget     | "event budget"
+}
 
 pub fn Form.generate(self, edit rng: random.Rng) -> Sheet {
   match self {

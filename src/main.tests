@@ -1,9 +1,11 @@
 // These tests run the real main on a fake terminal. Time is simulated, so waiting takes no time.
 import sockets { FakeSignals }
-import system { FakeEnv, FakeLog, FakeStdin, FakeStdout }
+import system { FakeDisk, FakeEnv, FakeLog, FakeStdin, FakeStdout }
 import unix { FakeTerminal }
+import ./helpers { accusing, editing }
 
 with Env = FakeEnv.new(),
+  Fs, Disk, FileInfo, FileControl = FakeDisk.new(),
   Log = FakeLog.new(),
   Signals = FakeSignals.new(),
   Stdin = FakeStdin { input: [], stays_open: true },
@@ -56,4 +58,36 @@ test "the terminal is put back after SIGTERM" {
 test "it says so if there's no terminal" {
   Terminal.attached = false
   expect main() == 1 and Log.lines.any(line => line.contains("can't use the terminal"))
+}
+
+test "the report needs no terminal, and works while a game has the record open" {
+  run_as_written()
+  var (file, _lock) = record_file.open("ada")
+  for step in [editing(6, "C5", 20), accusing(4)] { file.add(step) }
+  before = copy Fs.files
+  (Env.arguments, Terminal.attached) = (["--report", "ada"], false)
+  expect main() == 0 and Fs.files == before
+  expect Stdout.out.lines() == [
+    "case,sheet,result,edits,allowed,exposed,sure,fault",
+    "6,order form,unfinished,1,7,,,",
+    "4,quarterly budget,lucky,0,8,,,short range",
+  ]
+}
+
+test "a report on a missing file makes none" {
+  Env.arguments = ["--report", "ada"]
+  expect main() == 1 and Fs.files.is_empty() and Stdout.out.is_empty()
+  expect Log.lines.any(line => line.contains("no such file"))
+}
+
+test "a file that isn't a record is refused, and left as it was" {
+  Fs.files["ada"] = copy "hello".bytes
+  Env.arguments = ["--report", "ada"]
+  expect main() == 1 and Fs.files["ada"] == "hello".bytes
+  expect Log.lines.any(line => line.contains("ada isn't a record"))
+}
+
+test "a report isn't mixed with a game" {
+  Env.arguments = ["--report", "ada", "3"]
+  expect main() == 2 and Fs.files.is_empty()
 }

@@ -40,8 +40,10 @@ pub fn plant(take sheet: Sheet, choose: fn([Suspect]) -> Size) -> Puzzle? {
 }
 
 // Consecutive cases take turns at the kinds of sheet.
+pub fn form_of(number: CaseNumber) -> Form { Form.all[Int(number) % Form.all.size] }
+
 pub fn generate(number: CaseNumber) -> Puzzle {
-  form = Form.all[Int(number) % Form.all.size]
+  form = form_of(number)
   var rng = random.new(number)
   loop {
     sheet = form.generate(edit rng)
