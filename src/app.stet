@@ -1,6 +1,9 @@
 // The state of the whole game.
+import io
 import ./desk { Desk }
 import ./puzzle { CaseNumber, generate }
+import ./record { Action, Outcome, Step }
+import ./record_file { RecordFile }
 import ./review { Review, accuse }
 import ./round { Round }
 import ./suspects { Answer }
@@ -19,12 +22,27 @@ pub data App {
   is_briefing: Bool = true,
   played: Size = 0,
   solved: Size = 0,
+  file: RecordFile? = none,
+  is_practice: Bool = false,  // The record had finished this case before it was opened.
 }
 
-fn open_case(number: CaseNumber) -> Phase { :playing(Desk.new(Round.new(generate(number)))) }
-
 pub fn App.new(case_number: CaseNumber) -> App {
-  App { case_number, phase: open_case(case_number) }
+  App { case_number, phase: :playing(Desk.new(Round.new(generate(case_number)))) }
+}
+
+pub fn App.with_record(take file: RecordFile, case_number: CaseNumber) -> App {
+  claim result.is_saved()
+  claim result.is_practice == file.record.is_finished(case_number)
+
+  outcomes = file.record.entries.filter_map(entry => entry.outcome)
+  App {
+    case_number,
+    phase: :playing(Desk.new(file.record.open(case_number))),
+    played: outcomes.size,
+    solved: outcomes.count(outcome => outcome.verdict.is_win()),
+    is_practice: file.record.is_finished(case_number),
+    file,
+  }
 }
 
 pub fn App.round(self) -> read Round {
@@ -34,31 +52,105 @@ pub fn App.round(self) -> read Round {
   }
 }
 
-pub fn App.accuse(edit self, accusation: Answer) {
-  // The review is of the round that was played, and of the accusation that was made.
-  claim @phase is :reviewing(review, _)
-    and review.round == old @round()
-    and review.accusation == accusation
+fn App.is_recording(self) -> Bool { @file is not none and not @is_practice }
 
-  // Rule 7: the score counts every round, and a win only for the right cell and the right fault.
+// Rules 10 and 11: whether the record has just the edits that are on the screen, and the outcome
+// that's in the review.
+pub spec fn App.is_saved(self) -> Bool {
+  some(file) = @file else return true
+  if @is_practice { return true }
+  entry = file.record.entry(@case_number)
+  (entry?.edits else []) == @round().experiments.map(experiment => experiment.change)
+    and match @phase {
+      :playing(_) => entry?.outcome is none
+      :reviewing(review, _) => entry?.outcome is some(outcome) and outcome.is_of(review)
+    }
+}
+
+// The desk as it will be once its number is entered.
+fn entered(take desk: Desk) -> Desk {
+  desk.enter_number()
+  desk
+}
+
+// Enters the number that's typed at the desk.
+pub fn App.enter_number(edit self) {
+  claim if (old self).is_saved() { @is_saved() }
+  claim if not (old self).is_recording() { RecordFile.add never called }
+
+  // Rule 5: the edit is the desk's own, and is only turned down if it can't be saved.
+  claim if RecordFile.add failed _ {
+    @round() == old @round()
+  } else {
+    (old @phase) is :playing(before) and @phase is :playing(now) and now == entered(before)
+  }
+
+  :playing(desk) = @phase else panic("the round is already over")
+  after = entered(desk)
+  if after.round.experiments.get(desk.round.experiments.size) is some(made) {
+    @save(:edited(made.change)) catch e { return @turn_down("edit", e) }
+  }
+
+  @phase = :playing(after)
+}
+
+pub fn App.accuse(edit self, accusation: Answer) {
+  claim if (old self).is_saved() { @is_saved() }
+  claim if not (old self).is_recording() { RecordFile.add never called }
+
+  // The review is of the round that was played, and of the accusation that was made.
+  claim @round() == old @round()
+  claim if RecordFile.add failed _ {
+    @phase is :playing(_)
+  } else {
+    @phase is :reviewing(review, _) and review.accusation == accusation
+  }
+
+  // Rule 7: the score counts every round but practice, and a win only for the right cell and the
+  // right fault.
   spec culprit = (old @round()).puzzle.culprit
   spec is_right = accusation.at == culprit.mistake.at and accusation.fault == culprit.fault
-  claim @played == old @played + 1
-  claim @solved == old @solved + if is_right { 1 } else { 0 }
+  claim if @phase is :reviewing(_, _) and not old @is_practice {
+    @played == old @played + 1 and @solved == old @solved + if is_right { 1 } else { 0 }
+  } else {
+    @played == old @played and @solved == old @solved
+  }
 
   :playing(desk) = @phase else panic("the round is already over")
   review = accuse(desk.round, accusation)
-  @played += 1
-  if review.verdict().is_win() { @solved += 1 }
+  @save(:accused(Outcome.of(review))) catch e { return @turn_down("accusation", e) }
+  if not @is_practice {
+    @played += 1
+    if review.verdict().is_win() { @solved += 1 }
+  }
+
   @phase = :reviewing(review, :formulas)
+}
+
+fn App.save(edit self, action: Action) {
+  step = Step { case_number: @case_number, allowed: @round().puzzle.edit_limit(), action }
+  if not @is_practice and edit @file is some(file) { file.add(step) }
+}
+
+fn App.turn_down(edit self, what: Str, failure: io.Error) {
+  if edit @phase is :playing(desk) {
+    desk.turn_down("Couldn't save the {what}: {failure.reason}.")
+  }
 }
 
 // After the highest number, the cases start again from 0.
 pub fn App.next_case(edit self) {
-  // Rules 5 and 7: a new case starts with all of its edits, and the score is kept.
-  claim @phase is :playing(desk) and desk.round.experiments.is_empty()
+  // Rules 5 and 7: a case starts with all the edits that the record doesn't have, and the score is
+  // kept.
+  claim @phase is :playing(desk) and (@file is not none or desk.round.experiments.is_empty())
+  claim @is_saved() and not @is_practice
   claim @played == old @played and @solved == old @solved
 
-  @case_number = @case_number +% 1
-  @phase = open_case(@case_number)
+  @open(if @file is some(file) { file.record.case_after(@case_number) } else { @case_number +% 1 })
+}
+
+// Starts or resumes a case that isn't finished.
+fn App.open(edit self, number: CaseNumber) {
+  round = if @file is some(file) { file.record.open(number) } else { Round.new(generate(number)) }
+  (@case_number, @phase, @is_practice) = (number, :playing(Desk.new(round)), false)
 }

@@ -113,6 +113,13 @@ fn Desk.number_typed(self) -> Int? {
 
 fn Desk.refuse(edit self, reason: Refusal) { (@task, @complaint) = (:typing(""), @explain(reason)) }
 
+// Drops the number or the accusation that was entered, for a reason from outside the round.
+pub fn Desk.turn_down(edit self, reason: Str) {
+  claim @round == old @round
+
+  (@task, @complaint) = (:browsing, reason)
+}
+
 pub fn Desk.start_accusing(edit self) {
   if @round.puzzle.sheet.total_at(@cursor) is none {
     @complaint = "This cell has no formula. Move to the total that you suspect."

@@ -51,6 +51,14 @@ pub fn an_edit_keeps_the_secret(edit one: Desk, edit other: Desk) {
   other.enter_number()
 }
 
+pub fn turning_down_keeps_the_secret(edit one: Desk, edit other: Desk, reason: Str) {
+  proved require one.looks_like(other)
+  claim one.looks_like(other)
+
+  one.turn_down(reason)
+  other.turn_down(reason)
+}
+
 pub fn starting_to_accuse_keeps_the_secret(edit one: Desk, edit other: Desk) {
   proved require one.looks_like(other)
   claim one.looks_like(other)

@@ -15,14 +15,16 @@ const narrowest_column = 9
 // A cell shows only the end of what's typed, if it's longer than this.
 const typing_width = 6
 
-// Returns the player's accusation, when they make it.
-pub fn show(edit desk: Desk) -> Answer? {
+// What the player asks for that the desk can't do by itself, since it may have to be saved.
+pub type Request = enter_number | accuse(Answer)
+
+pub fn show(edit desk: Desk) -> Request? {
   look.line(formula_bar(desk))
   grid.show(desk.round.puzzle.sheet, narrowest_column, at => draw_cell(desk, at))
   notebook.show(desk.round)
   match desk.task {
     :browsing => browse(edit desk)
-    :typing(_) => type_number(edit desk)
+    :typing(_) => return type_number(edit desk)
     :accusing(fault) => return name_the_fault(edit desk, fault)
   }
 
@@ -48,16 +50,16 @@ fn browse(edit desk: Desk) {
   if ui.is_pressed(:char('q')) { ui.quit() }
 }
 
-fn type_number(edit desk: Desk) {
+fn type_number(edit desk: Desk) -> Request? {
   look.key_hints([("0-9", "type a number"), ("Enter", "spend an edit"), ("Esc", "cancel")])
   read_typing(edit desk, _ => true)
   if ui.is_pressed(:backspace) { desk.erase_char() }
-  if ui.is_pressed(:enter) { desk.enter_number() }
   if ui.is_pressed(:escape) { desk.cancel() }
+  if ui.is_pressed(:enter) { :enter_number } else { none }
 }
 
 // The choices go below the notebook, so that the evidence stays in view.
-fn name_the_fault(edit desk: Desk, chosen: Fault) -> Answer? {
+fn name_the_fault(edit desk: Desk, chosen: Fault) -> Request? {
   look.line([run(" What's wrong with {desk.cursor}?", look.moved)])
   for i, fault in Fault.all {
     pointer = if fault == chosen { ">" } else { " " }
@@ -74,7 +76,7 @@ fn name_the_fault(edit desk: Desk, chosen: Fault) -> Answer? {
   }
 
   if ui.is_pressed(:escape) { desk.cancel() }
-  if ui.is_pressed(:enter) { Answer { at: desk.cursor, fault: chosen } } else { none }
+  if ui.is_pressed(:enter) { :accuse(Answer { at: desk.cursor, fault: chosen }) } else { none }
 }
 
 fn read_typing(edit desk: Desk, is_wanted: fn(Char) -> Bool) {

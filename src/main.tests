@@ -82,12 +82,20 @@ test "a report on a missing file makes none" {
 
 test "a file that isn't a record is refused, and left as it was" {
   Fs.files["ada"] = copy "hello".bytes
-  Env.arguments = ["--report", "ada"]
+  Env.arguments = [each("--report", "--record"), "ada"]
   expect main() == 1 and Fs.files["ada"] == "hello".bytes
   expect Log.lines.any(line => line.contains("ada isn't a record"))
 }
 
 test "a report isn't mixed with a game" {
-  Env.arguments = ["--report", "ada", "3"]
+  Env.arguments = ["--report", "ada", each("3", "--record=ada")]
   expect main() == 2 and Fs.files.is_empty()
+}
+
+test "without a record, nothing is saved" {
+  run_as_written()
+  Env.arguments = ["3"]
+  Stdin.after(1s, "\r14\rlla3\r")
+  Stdin.after(2s, "q")
+  expect main() == 0 and Stdout.out.contains("should have been") and Fs.changes_tried == 0
 }

@@ -10,7 +10,18 @@ import ./suspects { Answer, Fault }
 // How a round ended. Rule 12: nothing else in a record depends on the planted fault.
 pub data Outcome { accusation: Answer, verdict: Verdict, exposed: Size?, sure: Size?, fault: Fault }
 
+// Rule 11: whether the outcome says just what the review does.
+pub spec fn Outcome.is_of(self, review: Review) -> Bool {
+  @accusation == review.accusation
+    and @verdict == review.verdict()
+    and @exposed == review.exposed_at()
+    and @sure == review.sure_at()
+    and @fault == review.round.puzzle.culprit.fault
+}
+
 pub fn Outcome.of(review: Review) -> Outcome {
+  claim result.is_of(review)
+
   Outcome {
     accusation: review.accusation,
     verdict: review.verdict(),
@@ -118,6 +129,15 @@ pub fn Record.case_to_open(self) -> CaseNumber? {
 
   latest = try @entries.max_by(entry => (entry.outcome is none, entry.last_step))
   if latest.outcome is none { latest.case_number } else { @case_after(latest.case_number) }
+}
+
+// Resumes the case's round if it's unfinished, and otherwise starts a fresh one.
+pub fn Record.open(self, number: CaseNumber) -> Round {
+  if @entry(number) is some(entry) and entry.outcome is none {
+    replay(number, entry.edits)
+  } else {
+    replay(number, [])
+  }
 }
 
 // The case's round after these edits, which it has accepted before.

@@ -99,6 +99,10 @@ pub fn open(path: Path) -> (RecordFile, io.Lock) {
 pub fn RecordFile.add(edit self, step: Step) {
   require @record.allows(step)
 
+  // Rule 10: the record only takes a step that's been written.
+  claim if succeeds { RecordFile.append never failed } else { @record == old @record }
+  claim RecordFile.append called
+
   line = "{json.encode(step)}\n"
   @append(line) catch e {
     // Takes back whatever was written. If this fails too, the next save does it.

@@ -15,7 +15,11 @@ pub fn show(edit app: App) {
 
   if ui.is_pressed(:char('?')) { app.is_briefing = true }
   if edit app.phase is :playing(desk) {
-    if desk_view.show(edit desk) is some(accusation) { app.accuse(accusation) }
+    request = desk_view.show(edit desk) else return
+    match request {
+      :enter_number => app.enter_number()
+      :accuse(accusation) => app.accuse(accusation)
+    }
   } else if edit app.phase is :reviewing(review, page) {
     if review_view.show(review, edit page) { app.next_case() }
   }
@@ -25,6 +29,7 @@ fn title_bar(app: App) {
   style = Style { reverse: true }
   ui.row(() => {
     ui.label(" Case {app.case_number} ", style: Style { ..style, bold: true })
+    if app.is_practice { ui.label(" Practice ", style: Style { ..style, bold: true }) }
     ui.label(" {app.round().puzzle.sheet.title}", style: style, width: :fill)
     score = if app.played == 0 {
       "Find the Bad Formula"

@@ -1,0 +1,160 @@
+// The real main keeps a record on a simulated machine, where it can be killed and run twice.
+import extra/tui
+import server/scenarios {
+  HostProcess, becomes_true, main_host, read_file, run_command, start_command, wait,
+}
+import ./formula { address }
+import ./main
+import ./player { keys_for, keys_to }
+import ./suspects { Fault }
+
+// The screen's lines, with single spaces between their words.
+fn screen(game: HostProcess) -> List<Text> {
+  var pane = tui.Pane.new(80, 24, 0)
+  _ = pane.push(game.terminal_output().bytes)
+  text = pane.frame(0).text().replace("\u{a0}", " ").replace("┃", "").replace("│", "")
+  text.lines().map(line => line.words().list().join(" "))
+}
+
+fn shows(game: HostProcess, text: Str) -> Bool { screen(game).join("\n").contains(text) }
+
+fn press(game: HostProcess, keys: Str) {
+  game.type_text(keys)
+  wait(1s)
+}
+
+// Starts a game on the record, and goes past the briefing.
+fn start(first_case: Str = "") -> HostProcess {
+  game = start_command("--record ada {first_case}", has_terminal: true)
+  expect becomes_true(5s, () => shows(game, "A good tester"))
+  press(game, "\r")
+  game
+}
+
+fn stop(game: HostProcess) {
+  game.type_text("q")
+  expect game.wait_for_exit(5s) == 0
+}
+
+fn enter(game: HostProcess, name: Str, number: Int) {
+  press(game, "{keys_to(address(name))}{number}\r")
+}
+
+fn accuse(game: HostProcess, name: Str, fault: Fault) {
+  press(game, "{keys_to(address(name))}a{Int(fault) + 1}\r")
+}
+
+// The report's lines, after its heading.
+fn rounds() -> List<Text> {
+  report = run_command("--report ada")
+  lines = report.stdout.lines().map(line => "{line}")
+  expect report.exit_code == 0 and lines[0] == "case,sheet,result,edits,allowed,exposed,sure,fault"
+  copy lines[1..]
+}
+
+// What's at the end of a row of the sheet, without its arrow.
+fn total_in_row(game: HostProcess, row: Int) -> Text {
+  screen(game)[row + 2].cut_last(' ').1.map(last => "{last.trim_suffix("▲")}") else ""
+}
+
+fn be_killed_and_resume() -> HostProcess {
+  killed = start("3")
+  expect rounds().is_empty()
+  enter(killed, "C4", 20)
+  enter(killed, "B2", 14)
+  killed.signal(:kill)
+  expect rounds() == ["3,order form,unfinished,2,8,,,"]
+
+  game = start()
+  expect shows(game, "Case 3") and shows(game, "6 edits left")
+  expect shows(game, "→ $20 D4") and shows(game, "2 B2 9 → 14")
+  expect [2, 4, 11].map(row => total_in_row(game, row)) == ["$99", "$240", "$413"]
+  game
+}
+
+fn close_case_3(game: HostProcess) {
+  enter(game, "C2", 21)
+  enter(game, "B6", 5)
+  accuse(game, "D2", :wrong_row)
+  press(game, "l")
+  expect shows(game, "Case closed")
+    and shows(game, "Edit 2 exposed the fault. Edit 3 made it sure.")
+  expect shows(game, "D2 showed $99 and should have shown $154")
+  expect rounds() == ["3,order form,closed,4,8,2,3,wrong row"]
+}
+
+fn be_lucky_in_case_4(game: HostProcess) {
+  press(game, "n")
+  enter(game, "D3", 10)
+  accuse(game, "E3", :short_range)
+  press(game, "l")
+  expect shows(game, "Edit 1 exposed the fault. No edit made it sure.")
+  expect shows(game, "E3 showed $300 and should have shown $310")
+  expect rounds()[1..] == ["4,quarterly budget,lucky,1,8,1,,short range"]
+}
+
+fn lose_case_5(game: HostProcess) {
+  press(game, "n")
+  for (name, number) in [("B7", 45), ("C8", 35), ("D9", 110)] { enter(game, name, number) }
+  accuse(game, "D4", :wrong_sign)
+  press(game, "l")
+  expect shows(game, "No edit exposed the fault. No edit made it sure.")
+  expect rounds()[2..] == ["5,event budget,wrong fault,3,3,,,wrong row"]
+  expect shows(game, "Solved 2 of 3")
+}
+
+fn practice_case_3() {
+  before = read_file("ada")
+  game = start("3")
+  expect shows(game, "Practice") and shows(game, "8 edits left") and not shows(game, "▲")
+  enter(game, "B2", 14)
+  accuse(game, "D7", :short_range)
+  expect shows(game, "The culprit got away") and shows(game, "Solved 2 of 3")
+
+  press(game, "n")
+  expect shows(game, "Case 6") and not shows(game, "Practice")
+  stop(game)
+  expect read_file("ada") == before and rounds().size == 3
+}
+
+fn keep_a_second_game_out(game: HostProcess) {
+  expect shows(game, "Case 6")
+  enter(game, "C5", 20)
+  expect rounds()[3..] == ["6,order form,unfinished,1,7,,,"]
+
+  before = read_file("ada")
+  second = run_command("--record ada", has_terminal: true)
+  expect second.exit_code == 1 and second.stderr.contains("in use") and read_file("ada") == before
+}
+
+fn fail_to_save(game: HostProcess) {
+  before = screen(game)
+  main_host().edit_disk((edit disk) => disk.denied = ["ada"])
+  enter(game, "B2", 5)
+  expect screen(game)[1] == "B2 Couldn't save the edit: access is denied."
+  expect screen(game)[2..] == before[2..] and shows(game, "6 edits left")
+  accuse(game, "D2", :wrong_row)
+  expect screen(game)[1] == "D2 Couldn't save the accusation: access is denied."
+  expect screen(game)[2..] == before[2..] and shows(game, "Solved 2 of 3")
+
+  main_host().edit_disk((edit disk) => disk.denied = [])
+  enter(game, "B2", 5)
+  expect total_in_row(game, 2) == "$25" and shows(game, "5 edits left")
+  expect rounds()[3..] == ["6,order form,unfinished,2,7,,,"]
+}
+
+test "a trainee's rounds are kept from one game to the next" with scenarios {
+  scenarios.run(main.main, autostart: false, () => {
+    first = be_killed_and_resume()
+    close_case_3(first)
+    be_lucky_in_case_4(first)
+    lose_case_5(first)
+    stop(first)
+    practice_case_3()
+
+    last = start()
+    keep_a_second_game_out(last)
+    fail_to_save(last)
+    stop(last)
+  })
+}
