@@ -2,7 +2,7 @@
 import io
 import ./desk { Desk }
 import ./puzzle { CaseNumber, generate }
-import ./record { Action, Outcome, Step }
+import ./record { Action, Outcome, Step, replay }
 import ./record_file { RecordFile }
 import ./review { Review, accuse }
 import ./round { Round }
@@ -16,6 +16,11 @@ pub table Page | title: Str {
 
 pub type Phase = playing(Desk) | reviewing(Review, Page)
 
+// A finished round's review, shown again.
+pub data Revisit { case_number: CaseNumber, review: Review, page: Page = :formulas }
+
+pub data Logbook { selected: Size = 0, revisit: Revisit? = none }
+
 pub data App {
   case_number: CaseNumber,
   phase: Phase,
@@ -24,6 +29,7 @@ pub data App {
   solved: Size = 0,
   file: RecordFile? = none,
   is_practice: Bool = false,  // The record had finished this case before it was opened.
+  logbook: Logbook? = none,   // While it's open, the fields above keep the player's place.
 }
 
 pub fn App.new(case_number: CaseNumber) -> App {
@@ -51,6 +57,10 @@ pub fn App.round(self) -> read Round {
     :reviewing(review, _) => review.round
   }
 }
+
+pub fn App.revisit(self) -> read Revisit? { @logbook?.revisit }
+
+pub fn App.case_in_view(self) -> CaseNumber { @revisit()?.case_number else @case_number }
 
 fn App.is_recording(self) -> Bool { @file is not none and not @is_practice }
 
@@ -146,11 +156,37 @@ pub fn App.next_case(edit self) {
   claim @is_saved() and not @is_practice
   claim @played == old @played and @solved == old @solved
 
-  @open(if @file is some(file) { file.record.case_after(@case_number) } else { @case_number +% 1 })
+  @open(
+    if @file is some(file) { file.record.case_after(@case_in_view()) } else { @case_number +% 1 }
+  )
+}
+
+// Shows the review of the logbook's round at this position, or resumes it if it's unfinished.
+pub fn App.choose_round(edit self, position: Size) {
+  claim if (old self).is_saved() { @is_saved() }
+  claim @played == old @played and @solved == old @solved
+
+  // Rule 12: only a finished round has a review. Rule 11: it's of the edits and the accusation that
+  // were saved.
+  claim if @revisit() is some(revisit) {
+    @file?.record.entries.get(position) is some(chosen)
+      and chosen.outcome?.accusation == revisit.review.accusation
+      and revisit.review.round == replay(chosen.case_number, chosen.edits)
+  }
+
+  some(file) = @file else panic("there's no logbook without a record")
+  entry = file.record.entries[position]
+  outcome = entry.outcome else return @open(entry.case_number)
+  review = accuse(replay(entry.case_number, entry.edits), outcome.accusation)
+  @logbook = Logbook {
+    selected: position,
+    revisit: Revisit { case_number: entry.case_number, review },
+  }
 }
 
 // Starts or resumes a case that isn't finished.
 fn App.open(edit self, number: CaseNumber) {
   round = if @file is some(file) { file.record.open(number) } else { Round.new(generate(number)) }
   (@case_number, @phase, @is_practice) = (number, :playing(Desk.new(round)), false)
+  @logbook = none
 }

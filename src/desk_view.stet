@@ -15,30 +15,29 @@ const narrowest_column = 9
 // A cell shows only the end of what's typed, if it's longer than this.
 const typing_width = 6
 
-// What the player asks for that the desk can't do by itself, since it may have to be saved.
-pub type Request = enter_number | accuse(Answer)
+// What the player asks for that the desk can't do by itself, since it involves the record.
+pub type Request = enter_number | accuse(Answer) | logbook
 
-pub fn show(edit desk: Desk) -> Request? {
+pub fn show(edit desk: Desk, has_logbook: Bool) -> Request? {
   look.line(formula_bar(desk))
   grid.show(desk.round.puzzle.sheet, narrowest_column, at => draw_cell(desk, at))
   notebook.show(desk.round)
   match desk.task {
-    :browsing => browse(edit desk)
-    :typing(_) => return type_number(edit desk)
-    :accusing(fault) => return name_the_fault(edit desk, fault)
+    :browsing => browse(edit desk, has_logbook)
+    :typing(_) => type_number(edit desk)
+    :accusing(fault) => name_the_fault(edit desk, fault)
   }
-
-  none
 }
 
-fn browse(edit desk: Desk) {
-  look.key_hints([
-    ("arrows", "move"),
-    ("0-9", "edit an input"),
-    ("a", "accuse a total"),
-    ("?", "help"),
-    ("q", "quit"),
-  ])
+fn browse(edit desk: Desk, has_logbook: Bool) -> Request? {
+  // The hints have to fit in 80 columns.
+  actions: List<(Str, Str)> = if has_logbook {
+    [("0-9", "edit"), ("a", "accuse a total"), ("r", "logbook")]
+  } else {
+    [("0-9", "edit an input"), ("a", "accuse a total")]
+  }
+
+  look.key_hints([("arrows", "move")] + actions + [("?", "help"), ("q", "quit")])
   for direction in Direction.all {
     if arrows.is_pressed(direction) { desk.move(direction) }
   }
@@ -48,6 +47,7 @@ fn browse(edit desk: Desk) {
   if ui.is_pressed(:enter) { desk.start_typing() }
   if ui.is_pressed(:char('a')) { desk.start_accusing() }
   if ui.is_pressed(:char('q')) { ui.quit() }
+  if has_logbook and ui.is_pressed(:char('r')) { :logbook } else { none }
 }
 
 fn type_number(edit desk: Desk) -> Request? {

@@ -3,9 +3,7 @@ import ./puzzle { form_of }
 import ./record { Entry, Record }
 import ./review { Verdict }
 
-pub const headings: [Str; 8] = [
-  "case", "sheet", "result", "edits", "allowed", "exposed", "sure", "fault",
-]
+const headings = "case,sheet,result,edits,allowed,exposed,sure,fault"
 
 table result_name(verdict: Verdict) -> Str {
   :proved      => "closed"
@@ -37,7 +35,7 @@ fn edit_number(number: Size?) -> Text {
 
 // No fact has a comma or a quote in it.
 pub fn csv(record: Record) -> Text {
-  var text = "{headings.join(",")}\n"
+  var text = "{headings}\n"
   for entry in record.entries { text.add("{of(entry).join(",")}\n") }
   text
 }

@@ -4,15 +4,21 @@ import extra/tui { Frame }
 import ./app { App }
 import ./desk { Desk }
 import ./formula { Address }
-import ./puzzle { Puzzle }
+import ./puzzle { CaseNumber, Puzzle }
+import ./record_file { RecordFile }
 import ./round { Round }
 import ./sheet { Edit }
 import ./view
 
-pub type Player { app: App, session: ui.Session }
+pub type Player { app: App, pub session: ui.Session }
 
 pub fn Player.new(take puzzle: Puzzle) -> Player {
   app = App { case_number: 1, is_briefing: false, phase: :playing(Desk.new(Round.new(puzzle))) }
+  Player { app, session: ui.Session.new((80, 24)) }
+}
+
+pub fn Player.with_record(take file: RecordFile, case_number: CaseNumber) -> Player {
+  app = App { ..App.with_record(file, case_number), is_briefing: false }
   Player { app, session: ui.Session.new((80, 24)) }
 }
 

@@ -113,6 +113,18 @@ pub fn Record.add(edit self, step: Step) {
   }
 }
 
+pub data Tally { finished: Size, won: Size, without_luck: Size }
+
+// Counts the finished rounds in which this fault was planted.
+pub fn Record.tally(self, fault: Fault) -> Tally {
+  outcomes = @entries.filter_map(entry => entry.outcome).filter(outcome => outcome.fault == fault)
+  Tally {
+    finished: outcomes.size,
+    won: outcomes.count(outcome => outcome.verdict.is_win()),
+    without_luck: outcomes.count(outcome => outcome.verdict is :proved),
+  }
+}
+
 // The first case after this one that isn't finished. After the highest, they start again from 0.
 pub fn Record.case_after(self, number: CaseNumber) -> CaseNumber {
   claim not @is_finished(result)

@@ -11,8 +11,8 @@ import ./report
 import ./review { Review, findings_of }
 import ./round { played_by_the_book }
 
-// Returns true when the player asks for the next case.
-pub fn show(review: Review, edit page: Page) -> Bool {
+// Returns true when the player asks for the next case. `more_hints` are for the caller's own keys.
+pub fn show(review: Review, edit page: Page, more_hints: [(Str, Str)]) -> Bool {
   look.line(headline(review))
   look.line(the_truth(review.round.puzzle))
   ui.label("")
@@ -24,7 +24,9 @@ pub fn show(review: Review, edit page: Page) -> Bool {
     :solution => show_solution(review.round.puzzle)
   }
 
-  look.key_hints([("←→", "turn the page"), ("↑↓", "scroll"), ("n", "next case"), ("q", "quit")])
+  look.key_hints(
+    [("←→", "turn the page"), ("↑↓", "scroll"), ("n", "next case")] + more_hints + [("q", "quit")]
+  )
   for direction in [Direction.left, Direction.right] {
     if arrows.is_pressed(direction) {
       page = Page.all[(Int(page) + direction.columns).floor_mod(Page.all.size)]

@@ -100,7 +100,19 @@ fn lose_case_5(game: HostProcess) {
   press(game, "l")
   expect shows(game, "No edit exposed the fault. No edit made it sure.")
   expect rounds()[2..] == ["5,event budget,wrong fault,3,3,,,wrong row"]
-  expect shows(game, "Solved 2 of 3")
+  expect shows(game, "Solved 2 of 3") and shows(game, "r logbook")
+  press(game, "r")
+  check_counts(game)
+}
+
+fn check_counts(game: HostProcess) {
+  expect screen(game)[2..7] == [
+    "planted fault finished won without luck",
+    "pasted constant 0 0 0",
+    "short range 1 1 0",
+    "wrong row 2 1 1",
+    "wrong sign 0 0 0",
+  ]
 }
 
 fn practice_case_3() {
@@ -125,6 +137,21 @@ fn keep_a_second_game_out(game: HostProcess) {
   before = read_file("ada")
   second = run_command("--record ada", has_terminal: true)
   expect second.exit_code == 1 and second.stderr.contains("in use") and read_file("ada") == before
+}
+
+fn look_back_at_case_3(game: HostProcess) {
+  before = screen(game)
+  press(game, "r")
+  check_counts(game)
+  press(game, "\r")
+  expect shows(game, "Case 3") and shows(game, "Case closed")
+  press(game, "l")
+  expect shows(game, "Edit 2 exposed the fault. Edit 3 made it sure.")
+
+  press(game, "\x1b")
+  press(game, "\x1b")
+  expect screen(game) == before and shows(game, "Case 6") and shows(game, "6 edits left")
+  expect total_in_row(game, 3) == "$200"
 }
 
 fn fail_to_save(game: HostProcess) {
@@ -154,6 +181,7 @@ test "a trainee's rounds are kept from one game to the next" with scenarios {
 
     last = start()
     keep_a_second_game_out(last)
+    look_back_at_case_3(last)
     fail_to_save(last)
     stop(last)
   })

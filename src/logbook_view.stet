@@ -1,0 +1,59 @@
+// The record's rounds, below a count of how the trainee did with each fault.
+import extra/term_ui as ui
+import ./arrows
+import ./facts
+import ./look
+import ./record { Entry, Record }
+import ./suspects { Fault }
+
+// Returns true when the player chooses the selected round.
+pub fn show(record: Record, edit selected: Size) -> Bool {
+  ui.label("")
+  ui.label(tally_row("planted fault", "finished", "won", "without luck"), style: look.strong)
+  for fault in Fault.all {
+    tally = record.tally(fault)
+    ui.label(tally_row(fault.title, "{tally.finished}", "{tally.won}", "{tally.without_luck}"))
+  }
+
+  ui.label("")
+  ui.label(
+    " {columns(["case", "sheet", "result", "edits", "exposed", "sure", "fault"])}",
+    style: look.strong,
+  )
+  count = record.entries.size
+  if count == 0 {
+    ui.label(" No rounds yet. One begins with an edit or an accusation.", style: look.muted)
+  }
+
+  selected = ui.list("rounds", count, selected, i => {
+    pointer = if i == selected { ">" } else { " " }
+    ui.label("{pointer}{round_row(record.entries[i])}")
+  })
+
+  look.key_hints([
+    ("↑↓", "choose"),
+    ("Enter", "review or resume"),
+    ("Esc", "go back"),
+    ("q", "quit"),
+  ])
+  if selected > 0 and arrows.is_pressed(:up) { selected -= 1 }
+  if selected + 1 < count and arrows.is_pressed(:down) { selected += 1 }
+  if ui.is_pressed(:char('q')) { ui.quit() }
+  count > 0 and ui.is_pressed(:enter)
+}
+
+fn tally_row(fault: Str, finished: Str, won: Str, without_luck: Str) -> Text {
+  " {fault.pad_end(16)}{finished.pad_start(9)}{won.pad_start(9)}{without_luck.pad_start(15)}"
+}
+
+fn round_row(entry: Entry) -> Text {
+  [number, sheet, result_name, edits, allowed, exposed, sure, fault] = facts.of(entry)
+  columns([number, sheet, result_name, "{edits} of {allowed}", exposed, sure, fault])
+}
+
+// With the pointer and the scroll bar, the longest facts just fit in 80 columns.
+const widths = [10, 16, 11, 8, 7, 4, 15]
+
+fn columns(cells: [Str; 7]) -> Text {
+  List.filled_by(7, i => cells[i].pad_end(widths[i])).join(" ")
+}
