@@ -62,7 +62,7 @@ fn play_with_record(path: Path, first_case: CaseNumber?) -> u8 {
 
 fn print_report(path: Path) -> u8 {
   // Rule 11: a report changes nothing.
-  claim never uses files except [files.read]
+  claim never uses files except [files.read, io.File.sync]
 
   io.write_stdout(facts.csv(record_file.read(path)))
   0

@@ -58,9 +58,15 @@ fn open_to_read(path: Path) -> io.File {
   file
 }
 
+// Rules 10 and 11: a game may have been killed before its last sync, and a power cut mustn't take
+// back what it wrote once that has been shown.
+fn make_durable(file: io.File) {
+  file.sync() catch io.Error { reason: :read_only | :unsupported, .. } {}
+}
+
 // Reads a record that a game may have open.
 pub fn read(path: Path) -> Record {
-  claim never uses files except [files.read]
+  claim never uses files except [files.read, io.File.sync]
 
   file = open_to_read(path)
   var previous: List<u8>? = none
@@ -73,6 +79,7 @@ pub fn read(path: Path) -> Record {
       continue
     }
 
+    make_durable(file)
     return decoded.0
   }
 }
@@ -89,9 +96,7 @@ pub fn open(path: Path) -> (RecordFile, io.Lock) {
   file = open_to_read(path)
   lock = io.lock(path, 0s) catch io.Error { reason: :busy, .. } { fail Problem.in_use }
   (record, seal) = decode(file.read_all())
-
-  // The last game may have been killed before its sync, and this one will show what it wrote.
-  io.sync(path)
+  make_durable(file)
   (RecordFile { record, seal, path, identity: file.stat() }, lock)
 }
 
@@ -100,13 +105,15 @@ pub fn RecordFile.add(edit self, step: Step) {
   require @record.allows(step)
 
   // Rule 10: the record only takes a step that's been written.
-  claim if succeeds { RecordFile.append never failed } else { @record == old @record }
-  claim RecordFile.append called
+  claim if succeeds { RecordFile.append returned _ } else { @record == old @record }
+  claim if succeeds { RecordFile.append never failed }
 
+  file = @reopen()
+  if not @is_intact(file) { fail file.error(:changed) }
   line = "{json.encode(step)}\n"
-  @append(line) catch e {
-    // Takes back whatever was written. If this fails too, the next save does it.
-    as_cleanup(() => @append("")) catch _ {}
+  @append(file, line) catch e {
+    // Takes back whatever was written. A file whose sync has failed has to be opened again.
+    as_cleanup(() => @append(@reopen(), "")) catch _ {}
     fail e
   }
 
@@ -114,26 +121,29 @@ pub fn RecordFile.add(edit self, step: Step) {
   @record.add(step)
 }
 
+// Opens the file that was locked, if it still has its name.
+fn RecordFile.reopen(self) -> io.File {
+  file = io.open_to_write(@path, create: false)
+  if not file.stat().is_same_file(@identity) { fail file.error(:changed) }
+  file
+}
+
+// Whether the lines that count in the file are just those of this record.
+fn RecordFile.is_intact(self, file: io.File) -> Bool {
+  file.read_exact(0, header_size + @seal.size) is some(contents)
+    and Stage.all.any(stage => contents.starts_with(header(@seal, stage)))
+    and Seal {}.after(contents[header_size..]) == @seal
+}
+
 // Makes the file hold the sealed lines and then this one. If it stops at any point, the file reads
 // as it did before, or with the whole line.
-fn RecordFile.append(self, line: [u8]) {
-  file = io.open_to_write(@path, create: false)
-  if not @is_intact(file) { fail file.error(:changed) }
+fn RecordFile.append(self, file: io.File, line: [u8]) {
   write_header(file, @seal, :save)
-
   end = header_size + @seal.size
   file.resize(end)
   file.write_at(end, line)
   file.sync()
   write_header(file, @seal.after(line), :rest)
-}
-
-// Whether this is the file that was locked, and it still has the sealed lines.
-fn RecordFile.is_intact(self, file: io.File) -> Bool {
-  file.stat().is_same_file(@identity)
-    and file.read_exact(0, header_size + @seal.size) is some(contents)
-    and contents.starts_with(title)
-    and Seal {}.after(contents[header_size..]) == @seal
 }
 
 fn write_header(file: io.File, seal: Seal, stage: Stage) {

@@ -136,3 +136,12 @@ test "a record that's made read-only can be read, and saved to once it can be wr
   file_details.chmod("record", 0o644)
   file.add(accusing(3))
 }
+
+test "a save doesn't undo steps that its game doesn't know of" {
+  steps = some_steps()
+  var (file, _lock) = open("record")
+  var ahead = copy file
+  ahead.add(steps[0])
+  expect file.add(steps[1]) fails io.Error { reason: :changed, .. }
+  expect read("record") == record_of(steps[..1])
+}

@@ -1,8 +1,11 @@
 // Generated cases are played by their keys, and each screen is compared with what the plain
 // spreadsheet in workbook.tests says it should be.
+import system { FakeDisk }
+import ./facts
 import ./formula { Address }
 import ./player { Move, Player, keys_for, keys_to }
 import ./puzzle { CaseNumber, Puzzle, generate }
+import ./record_file
 import ./review { way_to_test }
 import ./sheet { Edit, Sheet }
 import ./suspects { Answer, Fault, Suspect }
@@ -230,6 +233,10 @@ fn Guess.answer_in(self, puzzle: Puzzle) -> Answer {
   }
 }
 
+fn keys_to_accuse(accusation: Answer) -> Text {
+  "{keys_to(accusation.at)}a{Int(accusation.fault) + 1}\r"
+}
+
 // Plays the round, and reads every page of its review.
 fn check_review(edit player: Player, puzzle: Puzzle, attempts: [Edit], accusation: Answer) {
   var edits = List<Edit>()
@@ -238,7 +245,12 @@ fn check_review(edit player: Player, puzzle: Puzzle, attempts: [Edit], accusatio
     _ = player.press(keys_for(change))
   }
 
-  lines = player.press("{keys_to(accusation.at)}a{Int(accusation.fault) + 1}\r")
+  _ = player.press(keys_to_accuse(accusation))
+  read_review(edit player, puzzle, edits, accusation)
+}
+
+fn read_review(edit player: Player, puzzle: Puzzle, edits: [Edit], accusation: Answer) {
+  lines = player.press("")
   expect lines[1] == expected_headline(puzzle, edits, accusation)
 
   (sheet, culprit) = (puzzle.sheet, puzzle.culprit)
@@ -285,4 +297,59 @@ test "nothing of one round or its review is left in the next" {
     check_review(edit player, puzzle, puzzle.solution, puzzle.culprit.answer())
     expect player.press("n")[0].ends_with("Solved {number} of {number}")
   }
+}
+
+// The round's line in the report. It's unfinished if there's no accusation.
+fn expected_line(number: CaseNumber, puzzle: Puzzle, edits: [Edit], accusation: Answer?) -> Text {
+  sheet = puzzle.sheet.title.cut(':').0.lower_ascii()
+  used = "{edits.size},{puzzle.solution.size}"
+  some(answer) = accusation else return "{number},{sheet},unfinished,{used},,,"
+  verdict = match expected_headline(puzzle, edits, answer).first_bytes(6) {
+    "Case c" => "closed"
+    "Right," => "lucky"
+    "Right " => "wrong fault"
+    else => "wrong cell"
+  }
+
+  exposed = exposing_edit(puzzle, edits).map(made => "{made}") else ""
+  sure = sure_edit(puzzle, edits).map(made => "{made}") else ""
+  "{number},{sheet},{verdict},{used},{exposed},{sure},{puzzle.culprit.fault.title}"
+}
+
+fn restart(number: CaseNumber) -> Player { Player.with_record(record_file.open("ada").0, number) }
+
+fn reported_rounds() -> List<Text> {
+  facts.csv(record_file.read("ada")).lines()[1..].map(line => "{line}")
+}
+
+test "a round that's restarted at each edit has the right line, and the right review in the logbook" (
+  number: CaseNumber,
+  moves: List<Move>,
+  guess: Guess,
+) with Fs, Disk, FileInfo, FileControl = FakeDisk.new() {
+  set_time_limit(120s)
+  puzzle = generate(number)
+  var player = restart(number), edits = List<Edit>()
+  for move in moves.first_items(12) {
+    change = move.edit_in(puzzle)
+    if is_accepted(puzzle, edits, change) { edits.push(change) }
+
+    // Below the formula bar, a resumed round looks just as it did.
+    before = player.press(keys_for(change))
+    player = restart(number)
+    expect player.press("")[2..] == before[2..]
+    expect reported_rounds()
+      == if edits.is_empty() { [] } else { [expected_line(number, puzzle, edits, none)] }
+  }
+
+  accusation = guess.answer_in(puzzle)
+  _ = player.press(keys_to_accuse(accusation))
+
+  // Practice changes neither the line nor the review.
+  player = restart(number)
+  _ = player.press(
+    "{keys_for(puzzle.culprit.giveaway)}{keys_to_accuse(puzzle.culprit.answer())}r\r"
+  )
+  read_review(edit player, puzzle, edits, accusation)
+  expect reported_rounds() == [expected_line(number, puzzle, edits, accusation)]
 }

@@ -186,3 +186,62 @@ test "a trainee's rounds are kept from one game to the next" with scenarios {
     stop(last)
   })
 }
+
+// The report before and after each of the moves that `make_move` makes in case 3.
+const progress: List<List<Text>> = [
+  [],
+  ["3,order form,unfinished,1,8,,,"],
+  ["3,order form,unfinished,2,8,,,"],
+  ["3,order form,wrong cell,2,8,2,,wrong row"],
+]
+
+// Makes the move that follows this many, and returns whether its result was shown.
+fn make_move(game: HostProcess, made: Size) -> Bool {
+  (name, keys, sign) = match made {
+    0 => ("C4", "20\r", "7 edits left")
+    1 => ("B2", "14\r", "6 edits left")
+    else => ("D7", "a\r", "The culprit got away")
+  }
+
+  game.type_text("{keys_to(address(name))}{keys}")
+  wait(10s)
+  shows(game, sign)
+}
+
+test "whatever fails, the record has every move that was seen, and at most one more"
+    with scenarios {
+  set_time_limit(120s)
+  scenarios.run(main.main, autostart: false, () => {
+    game = start("3")
+    var seen = 0
+    simulate(() => while seen < 3 and make_move(game, seen) { seen += 1 })
+    game.signal(:kill)
+
+    // The move that was being saved may have been kept. The round goes on from there.
+    kept = progress.find(rounds()) else panic("the report is {rounds()}")
+    expect seen <= kept <= seen + 1
+    if kept < 3 {
+      next = start("3")
+      expect shows(next, "{8 - kept} edits left")
+      for made in kept..3 { expect make_move(next, made) }
+    }
+
+    scenarios.power_loss()
+    expect rounds() == progress[3]
+  })
+}
+
+test "of two games that begin a record together, one plays and a report never fails"
+    with scenarios {
+  set_time_limit(120s)
+  scenarios.run(main.main, autostart: false, () => simulate(only: [], () => {
+    games = [0, 1].map(_ => start_command("--record ada 3", has_terminal: true))
+    expect becomes_true(1m, () => games.any(game => game.exit_code() == 1))
+    game = games.first_where(each => each.exit_code() is none) else panic("neither plays")
+    expect becomes_true(1m, () => shows(game, "A good tester"))
+
+    game.type_text("\r{keys_to(address("C4"))}20\r")
+    expect progress[..2].has(rounds())
+    expect becomes_true(1m, () => shows(game, "7 edits left")) and rounds() == progress[1]
+  }))
+}
