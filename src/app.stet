@@ -139,6 +139,8 @@ pub fn App.accuse(edit self, accusation: Answer) {
 
 fn App.save(edit self, action: Action) {
   step = Step { case_number: @case_number, allowed: @round().puzzle.edit_limit(), action }
+
+  // allow(slow-guard): a search of the rounds costs far less than the save that follows it.
   if not @is_practice and edit @file is some(file) { file.add(step) }
 }
 
