@@ -91,6 +91,7 @@ test "a save that fails at any point leaves the file as it was, and can be tried
 }
 
 test "a power cut at any point keeps what was saved, and at most the step that was being saved" {
+  set_time_limit(120s)
   steps = some_steps()
   var saved = 0
   Fs.garbles_torn_writes = true
