@@ -208,6 +208,7 @@ fn make_move(game: HostProcess, made: Size) -> Bool {
   shows(game, sign)
 }
 
+// With `--for`, this finds the three faults together that README.md's last paragraph describes.
 test "whatever fails, the record has every move that was seen, and at most one more"
     with scenarios {
   set_time_limit(120s)
