@@ -21,7 +21,8 @@ fn Seal.after(self, lines: [u8]) -> Seal {
   Seal { size: @size + lines.size, checksum: crc.crc32(@checksum, lines) }
 }
 
-// During a save, anything may follow the lines that count. Otherwise nothing may.
+// During a save, anything may follow the lines that count, and the header may not be on the disk
+// yet. At rest, nothing follows them, and they're known to be durable.
 type Stage = rest | save
 
 const title = "Find the Bad Formula training record, version 1: "
@@ -58,12 +59,6 @@ fn open_to_read(path: Path) -> io.File {
   file
 }
 
-// Rules 10 and 11: a game may have been killed before its last sync, and a power cut mustn't take
-// back what it wrote once that has been shown.
-fn make_durable(file: io.File) {
-  file.sync() catch io.Error { reason: :read_only | :unsupported, .. } {}
-}
-
 // Reads a record that a game may have open.
 pub fn read(path: Path) -> Record {
   claim never uses files except [files.read, io.File.sync]
@@ -72,15 +67,19 @@ pub fn read(path: Path) -> Record {
   var previous: List<u8>? = none
   loop {
     contents = file.read_all() catch io.Error { reason: :changed, .. } { continue }
-    decoded = decode(contents) catch problem {
+    (record, seal) = decode(contents) catch problem {
       // A read that overlaps a save can look damaged, but the next one then differs from it.
       if previous == contents { fail problem }
       previous = contents
       continue
     }
 
-    make_durable(file)
-    return decoded.0
+    // Rule 11: a power cut mustn't take back a line that's been printed.
+    if not contents.starts_with(header(seal, :rest)) {
+      file.sync() catch io.Error { reason: :read_only | :unsupported, .. } {}
+    }
+
+    return record
   }
 }
 
@@ -95,9 +94,14 @@ pub fn open(path: Path) -> (RecordFile, io.Lock) {
 
   file = open_to_read(path)
   lock = io.lock(path, 0s) catch io.Error { reason: :busy, .. } { fail Problem.in_use }
-  (record, seal) = decode(file.read_all())
-  make_durable(file)
-  (RecordFile { record, seal, path, identity: file.stat() }, lock)
+  contents = file.read_all()
+  (record, seal) = decode(contents)
+  opened = RecordFile { record, seal, path, identity: file.stat() }
+
+  // Rule 10: this game will show what the last one was saving. If that one's sync failed, only
+  // writing the header again makes it durable.
+  if not contents.starts_with(header(seal, :rest)) { opened.append(opened.reopen(), "") }
+  (opened, lock)
 }
 
 // Saves the step, which is durable once this returns.
@@ -138,15 +142,18 @@ fn RecordFile.is_intact(self, file: io.File) -> Bool {
 // Makes the file hold the sealed lines and then this one. If it stops at any point, the file reads
 // as it did before, or with the whole line.
 fn RecordFile.append(self, file: io.File, line: [u8]) {
-  write_header(file, @seal, :save)
+  commit(file, @seal)
   end = header_size + @seal.size
   file.resize(end)
   file.write_at(end, line)
   file.sync()
-  write_header(file, @seal.after(line), :rest)
+  commit(file, @seal.after(line))
+
+  // The line is saved now. If this is lost, the next game to open the record writes it again.
+  file.write_at(0, header(@seal.after(line), :rest)) catch _ {}
 }
 
-fn write_header(file: io.File, seal: Seal, stage: Stage) {
-  file.write_at(0, header(seal, stage))
+fn commit(file: io.File, seal: Seal) {
+  file.write_at(0, header(seal, :save))
   file.sync()
 }

@@ -95,7 +95,7 @@ test "a power cut at any point keeps what was saved, and at most the step that w
   steps = some_steps()
   var saved = 0
   Fs.garbles_torn_writes = true
-  Disk.power_loss_after = each(0..55)
+  Disk.power_loss_after = each(0..60)
   {
     var (file, _lock) = open("record")
     for step in steps {

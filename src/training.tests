@@ -195,6 +195,10 @@ const progress: List<List<Text>> = [
   ["3,order form,wrong cell,2,8,2,,wrong row"],
 ]
 
+fn moves_reported() -> Size {
+  progress.find(rounds()) else panic("the report is {rounds()}")
+}
+
 // Makes the move that follows this many, and returns whether its result was shown.
 fn make_move(game: HostProcess, made: Size) -> Bool {
   (name, keys, sign) = match made {
@@ -208,7 +212,6 @@ fn make_move(game: HostProcess, made: Size) -> Bool {
   shows(game, sign)
 }
 
-// With `--for`, this finds the three faults together that README.md's last paragraph describes.
 test "whatever fails, the record has every move that was seen, and at most one more"
     with scenarios {
   set_time_limit(120s)
@@ -218,15 +221,21 @@ test "whatever fails, the record has every move that was seen, and at most one m
     simulate(() => while seen < 3 and make_move(game, seen) { seen += 1 })
     game.signal(:kill)
 
-    // The move that was being saved may have been kept. The round goes on from there.
-    kept = progress.find(rounds()) else panic("the report is {rounds()}")
-    expect seen <= kept <= seen + 1
-    if kept < 3 {
-      next = start("3")
-      expect shows(next, "{8 - kept} edits left")
-      for made in kept..3 { expect make_move(next, made) }
-    }
+    // The move that was being saved may have been kept.
+    has_lost_sync = main_host().edit_disk((edit disk) => disk.has_lost_writes())
+    reported = moves_reported()
+    expect seen <= reported <= seen + 1
 
+    // A report can't write, so it can't make up for a sync that failed. The next game does.
+    next = start("3")
+    kept = moves_reported()
+    expect kept == reported or (has_lost_sync and kept == seen)
+    expect shows(next, if kept < 3 { "{8 - kept} edits left" } else { "Practice" })
+    scenarios.power_loss()
+    expect moves_reported() == kept
+
+    last = start("3")
+    for made in kept..3 { expect make_move(last, made) }
     scenarios.power_loss()
     expect rounds() == progress[3]
   })
