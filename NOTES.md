@@ -1,8 +1,9 @@
 # Notes
 
 ## Open questions
-- Should `n` work in a review that's shown again from the logbook? The ticket only gives Esc there.
-  Here it goes on from that review's case, as in any other review.
+- Should `p` in the logbook's list practice a round that's unfinished? The ticket makes no exception
+  for one, but practice would give free edits on its sheet and then reveal its fault, against rules
+  5, 8 and 12. So here `p` is refused for such a round, and the logbook says to finish it first.
 
 ## Rules that must always hold
 1. The sheet looks perfectly right when a round opens: the fault changes none of its numbers.
@@ -19,6 +20,8 @@
     practice aside, and I gain no extra ones.
 11. A finished round's line never changes, and agrees with its review.
 12. Nothing shown about an unfinished round gives away its fault.
+13. Practice changes neither my score nor my record, however often I play it.
+14. A practice round has the same sheet, fault and number of edits as its case always has.
 
 ## Other rules
 - A count may be set from 0 to 99, money from $0 to $999, and a rate from 0% to 100%, all in whole
@@ -54,8 +57,13 @@
 - Each edit and accusation is saved before its result is shown. One that can't be saved is dropped
   at no cost, with the reason, and the player is back on the sheet. If the game is killed between
   the two, it counts, and its result is there when the round is opened again.
-- Opening an unfinished round resumes it. Opening a finished case by its number is practice, which
-  changes neither the record nor the score. `n` skips finished cases.
+- Opening an unfinished round resumes it. Opening a finished case by its number is practice.
+- `p` opens a case as practice: in any review, that review's case, even without a record, and in the
+  logbook's list, the selected round's if it's finished. In an empty logbook it does nothing.
+- Practice starts with the opening numbers, an empty notebook and all of the case's edits, and ends
+  in the usual review.
+- `n` goes on from the case of the review that's in view, even a practice round's or one that's
+  shown again from the logbook. It skips the record's finished cases.
 - With no case number, the game resumes the unfinished round that was edited last. If there's none,
   it opens what `n` would after the round that was finished last, or else a random case.
 - A missing record is created as the game starts. An empty file isn't a record. One that has been
@@ -63,5 +71,5 @@
 - A record that's moved, replaced or changed while its game runs can't be saved to until it's back.
 - The report and the logbook list rounds in the order that they entered the record. The logbook
   opens at the first.
-- Leaving a practice round for one in the logbook drops it.
+- Leaving a round for another, or for practice, keeps its saved edits. A practice round is dropped.
 - `--report` can't be given with `--record` or a case number.
