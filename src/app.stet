@@ -28,7 +28,7 @@ pub data App {
   played: Size = 0,
   solved: Size = 0,
   file: RecordFile? = none,
-  is_practice: Bool = false,  // The record had finished this case before it was opened.
+  is_practice: Bool = false,  // This case was finished before it was opened.
   logbook: Logbook? = none,   // While it's open, the fields above keep the player's place.
 }
 
@@ -186,9 +186,12 @@ pub fn App.choose_round(edit self, position: Size) {
   }
 }
 
-// Starts or resumes a case that isn't finished.
-fn App.open(edit self, number: CaseNumber) {
+// Opens a finished case afresh, as practice.
+pub fn App.practice(edit self, number: CaseNumber) { @open(number, is_practice: true) }
+
+// Leaves the round for this case, which is resumed if the record has it unfinished.
+fn App.open(edit self, number: CaseNumber, is_practice: Bool = false) {
   round = if @file is some(file) { file.record.open(number) } else { Round.new(generate(number)) }
-  (@case_number, @phase, @is_practice) = (number, :playing(Desk.new(round)), false)
+  (@case_number, @phase, @is_practice) = (number, :playing(Desk.new(round)), is_practice)
   @logbook = none
 }

@@ -40,7 +40,9 @@ test "the logbook has the report's facts, and counts only finished rounds" {
 test "the hints mention the logbook, and fit" {
   var player = trainee_in(9)
   expect player.press("")[23] == "arrows move 0-9 edit a accuse a total r logbook ? help q quit"
-  expect player.press("lla\r")[23] == "←→ turn the page ↑↓ scroll n next case r logbook q quit"
+  review_keys = "←→ turn the page ↑↓ scroll n next case p practice"
+  expect player.press("lla\r")[23] == "{review_keys} r logbook q quit"
+  expect player.press("rj\r")[23] == "{review_keys} Esc logbook q quit"
 }
 
 test "without a record, there's no logbook" {
@@ -83,6 +85,15 @@ test "n goes on from the review that's in view" {
   var player = trainee_in(9)
   lines = player.press("rj\rn")
   expect lines[0].starts_with("Case 6 Order form") and lines[14].ends_with("6 edits left")
+}
+
+test "p practices the case of the review that's in view" {
+  var player = trainee_in(each(4, 5, 6, 9))
+  _ = player.press(each("", "17\r", "llla\r"))
+  lines = player.press("rj\rp")
+  expect lines[0].starts_with("Case 4 Practice Quarterly budget")
+  var newcomer = Player.new(generate(4))
+  expect lines[1..23] == newcomer.press("")[1..23]
 }
 
 test "the longest facts fit, and the list scrolls to its end" {

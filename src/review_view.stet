@@ -11,8 +11,11 @@ import ./report
 import ./review { Review, findings_of }
 import ./round { played_by_the_book }
 
-// Returns true when the player asks for the next case. `more_hints` are for the caller's own keys.
-pub fn show(review: Review, edit page: Page, more_hints: [(Str, Str)]) -> Bool {
+// The round that the player asks for after this one.
+pub type Request = next_case | practice
+
+// `more_hints` are for the caller's own keys.
+pub fn show(review: Review, edit page: Page, more_hints: [(Str, Str)]) -> Request? {
   look.line(headline(review))
   look.line(the_truth(review.round.puzzle))
   ui.label("")
@@ -25,7 +28,9 @@ pub fn show(review: Review, edit page: Page, more_hints: [(Str, Str)]) -> Bool {
   }
 
   look.key_hints(
-    [("←→", "turn the page"), ("↑↓", "scroll"), ("n", "next case")] + more_hints + [("q", "quit")]
+    [("←→", "turn the page"), ("↑↓", "scroll"), ("n", "next case"), ("p", "practice")]
+      + more_hints
+      + [("q", "quit")]
   )
   for direction in [Direction.left, Direction.right] {
     if arrows.is_pressed(direction) {
@@ -34,7 +39,8 @@ pub fn show(review: Review, edit page: Page, more_hints: [(Str, Str)]) -> Bool {
   }
 
   if ui.is_pressed(:char('q')) { ui.quit() }
-  ui.is_pressed(:char('n'))
+  if ui.is_pressed(:char('n')) { return :next_case }
+  if ui.is_pressed(:char('p')) { :practice } else { none }
 }
 
 fn tab(page: Page, is_open: Bool) -> Run {

@@ -24,8 +24,10 @@ fn press(game: HostProcess, keys: Str) {
 }
 
 // Starts a game on the record, and goes past the briefing.
-fn start(first_case: Str = "") -> HostProcess {
-  game = start_command("--record ada {first_case}", has_terminal: true)
+fn start(first_case: Str = "") -> HostProcess { start_with("--record ada {first_case}") }
+
+fn start_with(arguments: Str) -> HostProcess {
+  game = start_command(arguments, has_terminal: true)
   expect becomes_true(5s, () => shows(game, "A good tester"))
   press(game, "\r")
   game
@@ -184,6 +186,50 @@ test "a trainee's rounds are kept from one game to the next" with scenarios {
     look_back_at_case_3(last)
     fail_to_save(last)
     stop(last)
+  })
+}
+
+fn is_fresh_practice(game: HostProcess, number: Int, edits: Int) -> Bool {
+  lines = screen(game)
+  notebook = lines.find("Notebook {"●".repeat(edits)} {edits} edits left") else return false
+  lines[0].starts_with("Case {number} Practice ") and not lines[notebook + 1].starts_with("1 ")
+}
+
+fn try_the_sure_way(game: HostProcess) {
+  enter(game, "B2", 14)
+  accuse(game, "D7", :short_range)
+  expect shows(game, "The culprit got away") and shows(game, "Solved 0 of 1")
+
+  press(game, "ll")
+  expect shows(game, "[A sure way]")
+  press(game, "p")
+  expect is_fresh_practice(game, 3, 8)
+  expect screen(game)[4].ends_with(" 9 $11 $99") and total_in_row(game, 11) == "$330"
+}
+
+fn practice_twice_and_go_on(game: HostProcess) {
+  enter(game, "B2", 14)
+  enter(game, "C2", 21)
+  expect total_in_row(game, 2) == "$189"
+  accuse(game, "D2", :wrong_row)
+  expect shows(game, "Case closed") and shows(game, "Solved 0 of 1")
+
+  press(game, "p")
+  expect is_fresh_practice(game, 3, 8)
+  accuse(game, "D7", :short_range)
+  press(game, "n")
+  expect shows(game, "Case 4") and not shows(game, "Practice")
+  enter(game, "D3", 10)
+  accuse(game, "E3", :short_range)
+  expect shows(game, "Solved 1 of 2")
+}
+
+test "without a record, p tries a case again and keeps the score" with scenarios {
+  scenarios.run(main.main, autostart: false, () => {
+    game = start_with("3")
+    try_the_sure_way(game)
+    practice_twice_and_go_on(game)
+    stop(game)
   })
 }
 

@@ -30,7 +30,10 @@ fn show_round(edit app: App) {
     }
   } else if edit app.phase is :reviewing(review, page) {
     hints: List<(Str, Str)> = if has_logbook { [("r", "logbook")] } else { [] }
-    if review_view.show(review, edit page, hints) { app.next_case() }
+    if review_view.show(review, edit page, hints) is some(request) {
+      leave_review(edit app, request)
+    }
+
     if has_logbook and ui.is_pressed(:char('r')) { app.logbook = Logbook {} }
   }
 }
@@ -38,8 +41,8 @@ fn show_round(edit app: App) {
 fn show_logbook(edit app: App) {
   edit logbook = app.logbook else panic("the logbook isn't open")
   if edit logbook.revisit is some(revisit) {
-    if review_view.show(revisit.review, edit revisit.page, [("Esc", "logbook")]) {
-      app.next_case()
+    if review_view.show(revisit.review, edit revisit.page, [("Esc", "logbook")]) is some(request) {
+      leave_review(edit app, request)
     } else if ui.is_pressed(:escape) or ui.is_pressed(:char('r')) {
       logbook.revisit = none
     }
@@ -52,6 +55,13 @@ fn show_logbook(edit app: App) {
     app.choose_round(logbook.selected)
   } else if ui.is_pressed(:escape) {
     app.logbook = none
+  }
+}
+
+fn leave_review(edit app: App, request: review_view.Request) {
+  match request {
+    :next_case => app.next_case()
+    :practice => app.practice(app.case_in_view())
   }
 }
 

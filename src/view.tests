@@ -255,6 +255,16 @@ test "the next case keeps the score" {
   expect lines.any(line => line.starts_with("Notebook ●"))
 }
 
+test "the review's hints mention practice" {
+  expect lines_after("lla\r")[23] == "←→ turn the page ↑↓ scroll n next case p practice q quit"
+}
+
+test "on the sheet, p is no command" {
+  before = each("", "5\r", "lla", "?")
+  expect lines_after("{before}p") == lines_after(before)
+  expect lines_after("5p")[4] == "2 Pens 5p_ $10 $40"
+}
+
 test "the highest case is followed by case 0" {
   var app = App.new(CaseNumber.max_value())
   app.next_case()
@@ -308,7 +318,7 @@ test "before any edit, nothing on the screen depends on the culprit" {
 }
 
 const all_keys: List<Text> =
-  "0,4,9,h,j,k,l,l,a,n,?,\r,\r,\r,\x1b,\x7f".split(',').map(key => "{key}")
+  "0,4,9,h,j,k,l,l,a,n,p,?,\r,\r,\r,\x1b,\x7f".split(',').map(key => "{key}")
 
 test "no key but n changes the puzzle" (number: CaseNumber, choices: List<u8>) {
   var app = App.new(number)
