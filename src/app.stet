@@ -19,7 +19,11 @@ pub type Phase = playing(Desk) | reviewing(Review, Page)
 // A finished round's review, shown again.
 pub data Revisit { case_number: CaseNumber, review: Review, page: Page = :formulas }
 
-pub data Logbook { selected: Size = 0, revisit: Revisit? = none }
+pub data Logbook {
+  selected: Size = 0,
+  revisit: Revisit? = none,
+  complaint: Text? = none,  // Why the selected round wasn't opened.
+}
 
 pub data App {
   case_number: CaseNumber,
@@ -186,8 +190,19 @@ pub fn App.choose_round(edit self, position: Size) {
   }
 }
 
-// Opens a finished case afresh, as practice.
-pub fn App.practice(edit self, number: CaseNumber) { @open(number, is_practice: true) }
+// Opens a case afresh, as practice, unless the record has yet to finish it. Rules 5, 8 and 12:
+// practice would give free edits on that round's sheet, and then reveal its fault.
+pub fn App.practice(edit self, number: CaseNumber) {
+  if @file is some(file) and not file.record.is_finished(number) {
+    if edit @logbook is some(logbook) {
+      logbook.complaint = "Finish case {number} before you practice it. Enter resumes it."
+    }
+
+    return
+  }
+
+  @open(number, is_practice: true)
+}
 
 // Leaves the round for this case, which is resumed if the record has it unfinished.
 fn App.open(edit self, number: CaseNumber, is_practice: Bool = false) {

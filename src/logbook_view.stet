@@ -1,14 +1,17 @@
 // The record's rounds, below a count of how the trainee did with each fault.
 import extra/term_ui as ui
+import ./app { Logbook }
 import ./arrows
 import ./facts
 import ./look
 import ./record { Entry, Record }
 import ./suspects { Fault }
 
-// Returns true when the player chooses the selected round.
-pub fn show(record: Record, edit selected: Size) -> Bool {
-  ui.label("")
+// What the player asks to do with the selected round.
+pub type Request = choose | practice
+
+pub fn show(record: Record, edit logbook: Logbook) -> Request? {
+  ui.label(" {logbook.complaint else ""}", style: look.bad)
   ui.label(tally_row("planted fault", "finished", "won", "without luck"), style: look.strong)
   for fault in Fault.all {
     tally = record.tally(fault)
@@ -25,21 +28,25 @@ pub fn show(record: Record, edit selected: Size) -> Bool {
     ui.label(" No rounds yet. One begins with an edit or an accusation.", style: look.muted)
   }
 
-  selected = ui.list("rounds", count, selected, i => {
-    pointer = if i == selected { ">" } else { " " }
+  var selected = ui.list("rounds", count, logbook.selected, i => {
+    pointer = if i == logbook.selected { ">" } else { " " }
     ui.label("{pointer}{round_row(record.entries[i])}")
   })
 
   look.key_hints([
     ("↑↓", "choose"),
     ("Enter", "review or resume"),
+    ("p", "practice"),
     ("Esc", "go back"),
     ("q", "quit"),
   ])
   if selected > 0 and arrows.is_pressed(:up) { selected -= 1 }
   if selected + 1 < count and arrows.is_pressed(:down) { selected += 1 }
+  if selected != logbook.selected { logbook = Logbook { selected } }
   if ui.is_pressed(:char('q')) { ui.quit() }
-  count > 0 and ui.is_pressed(:enter)
+  if count == 0 { return none }
+  if ui.is_pressed(:enter) { return :choose }
+  if ui.is_pressed(:char('p')) { :practice } else { none }
 }
 
 fn tally_row(fault: Str, finished: Str, won: Str, without_luck: Str) -> Text {

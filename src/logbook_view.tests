@@ -42,7 +42,8 @@ test "the hints mention the logbook, and fit" {
   expect player.press("")[23] == "arrows move 0-9 edit a accuse a total r logbook ? help q quit"
   review_keys = "←→ turn the page ↑↓ scroll n next case p practice"
   expect player.press("lla\r")[23] == "{review_keys} r logbook q quit"
-  expect player.press("rj\r")[23] == "{review_keys} Esc logbook q quit"
+  expect player.press("r")[23] == "↑↓ choose Enter review or resume p practice Esc go back q quit"
+  expect player.press("j\r")[23] == "{review_keys} Esc logbook q quit"
 }
 
 test "without a record, there's no logbook" {
@@ -59,7 +60,7 @@ test "r doesn't leave a number or an accusation half made" {
 test "an empty logbook has nothing to choose" {
   var player = game([], 3)
   lines = player.press("r")
-  expect lines[9].starts_with("No rounds yet") and player.press("jk\r") == lines
+  expect lines[9].starts_with("No rounds yet") and player.press("jk\rp") == lines
 }
 
 test "Esc goes from a review to the logbook, and then to where the player was" {
@@ -87,13 +88,32 @@ test "n goes on from the review that's in view" {
   expect lines[0].starts_with("Case 6 Order form") and lines[14].ends_with("6 edits left")
 }
 
-test "p practices the case of the review that's in view" {
+test "p practices the selected round's case, from the list or from its review" {
   var player = trainee_in(each(4, 5, 6, 9))
   _ = player.press(each("", "17\r", "llla\r"))
-  lines = player.press("rj\rp")
+  lines = player.press("rj{each("", "\r")}p")
   expect lines[0].starts_with("Case 4 Practice Quarterly budget")
   var newcomer = Player.new(generate(4))
   expect lines[1..23] == newcomer.press("")[1..23]
+}
+
+test "p doesn't practice an unfinished round, and says why until the selection moves" {
+  var player = trainee_in(each(4, 6, 9))
+  before = player.press(each("", "17\r"))
+  logbook = player.press("r")
+  refused = player.press("p")
+  expect refused[1] == "Finish case 6 before you practice it. Enter resumes it."
+  expect refused[0] == logbook[0] and refused[2..] == logbook[2..]
+  expect player.press(each("jk", "\x1b[B\x1b[A")) == logbook
+  expect player.press("p\x1b") == before
+}
+
+test "a round that p refused can be resumed, and practiced once it's finished" {
+  var player = trainee_in(9)
+  var lines = player.press("rp\r")
+  expect lines[0].starts_with("Case 6 Order form") and lines[14].ends_with("6 edits left")
+  lines = player.press("lla\rrp")
+  expect lines[0].starts_with("Case 6 Practice") and lines[14].ends_with("7 edits left")
 }
 
 test "the longest facts fit, and the list scrolls to its end" {

@@ -233,6 +233,77 @@ test "without a record, p tries a case again and keeps the score" with scenarios
   })
 }
 
+const two_rounds: List<Text> = [
+  "4,quarterly budget,lucky,1,8,1,,short range",
+  "5,event budget,wrong fault,1,3,,,wrong row",
+]
+
+fn finish_two_rounds(game: HostProcess) {
+  press(game, "r")
+  empty = screen(game)
+  press(game, "p")
+  expect shows(game, "No rounds yet") and screen(game) == empty
+
+  press(game, "\x1b")
+  enter(game, "D3", 10)
+  accuse(game, "E3", :short_range)
+  press(game, "n")
+  enter(game, "B7", 45)
+  accuse(game, "D4", :wrong_sign)
+  expect rounds() == two_rounds
+  expect screen(game)[23] == "←→ turn the page ↑↓ scroll n next case p practice r logbook q quit"
+}
+
+fn win_case_5_in_practice(game: HostProcess) {
+  before = read_file("ada")
+  press(game, "p")
+  expect is_fresh_practice(game, 5, 3) and screen(game)[9] == "7 Guests 40"
+  enter(game, "B5", 150)
+  expect total_in_row(game, 4) == "$150"
+  accuse(game, "D4", :wrong_row)
+  expect shows(game, "Case closed") and shows(game, "Solved 1 of 2") and read_file("ada") == before
+}
+
+fn leave_case_6_for_practice(game: HostProcess) {
+  press(game, "n")
+  enter(game, "C5", 20)
+  press(game, "r")
+  expect shows(game, ">4 quarterly budget")
+  press(game, "p")
+  expect is_fresh_practice(game, 4, 8)
+  expect screen(game)[5] == "3 Room hire $100 $200 $0 $300 $400 $100"
+
+  accuse(game, "E2", :pasted_constant)
+  press(game, "n")
+  expect shows(game, "Case 6") and not shows(game, "Practice")
+  expect total_in_row(game, 3) == "$200" and shows(game, "6 edits left")
+}
+
+fn practice_from_an_old_review(game: HostProcess) {
+  press(game, "rj\r")
+  expect shows(game, "Case 5") and shows(game, "Right cell, wrong fault")
+  expect screen(game)[23] == "←→ turn the page ↑↓ scroll n next case p practice Esc logbook q quit"
+  press(game, "p")
+  expect is_fresh_practice(game, 5, 3)
+  enter(game, "B5", 150)
+}
+
+test "with a record, p tries a case again and saves none of it" with scenarios {
+  scenarios.run(main.main, autostart: false, () => {
+    game = start("4")
+    finish_two_rounds(game)
+    win_case_5_in_practice(game)
+    leave_case_6_for_practice(game)
+    practice_from_an_old_review(game)
+    stop(game)
+    expect rounds() == two_rounds + ["6,order form,unfinished,1,7,,,"]
+
+    next = start()
+    expect shows(next, "Case 6") and shows(next, "6 edits left") and not shows(next, "Practice")
+    stop(next)
+  })
+}
+
 // The report before and after each of the moves that `make_move` makes in case 3.
 const progress: List<List<Text>> = [
   [],

@@ -51,8 +51,11 @@ fn show_logbook(edit app: App) {
   }
 
   some(file) = app.file else panic("there's no logbook without a record")
-  if logbook_view.show(file.record, edit logbook.selected) {
-    app.choose_round(logbook.selected)
+  if logbook_view.show(file.record, edit logbook) is some(request) {
+    match request {
+      :choose => app.choose_round(logbook.selected)
+      :practice => app.practice(file.record.entries[logbook.selected].case_number)
+    }
   } else if ui.is_pressed(:escape) {
     app.logbook = none
   }
