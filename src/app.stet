@@ -69,16 +69,21 @@ pub fn App.case_in_view(self) -> CaseNumber { @revisit()?.case_number else @case
 fn App.is_recording(self) -> Bool { @file is not none and not @is_practice }
 
 // Rules 10 and 11: whether the record has just the edits that are on the screen, and the outcome
-// that's in the review.
+// that's in the review. Rule 12: practice is only of a case that the record has finished.
 pub spec fn App.is_saved(self) -> Bool {
   some(file) = @file else return true
-  if @is_practice { return true }
+  if @is_practice { return file.record.is_finished(@case_number) }
   entry = file.record.entry(@case_number)
   (entry?.edits else []) == @round().experiments.map(experiment => experiment.change)
     and match @phase {
       :playing(_) => entry?.outcome is none
       :reviewing(review, _) => entry?.outcome is some(outcome) and outcome.is_of(review)
     }
+}
+
+// Rule 13: whether the score and the record are as they were before.
+spec fn App.has_standing_of(self, before: App) -> Bool {
+  @played == before.played and @solved == before.solved and identical(@file, before.file)
 }
 
 // The desk as it will be once its number is entered.
@@ -91,6 +96,7 @@ fn entered(take desk: Desk) -> Desk {
 pub fn App.enter_number(edit self) {
   claim if (old self).is_saved() { @is_saved() }
   claim if not (old self).is_recording() { RecordFile.add never called }
+  claim if old @is_practice { @is_practice and @has_standing_of(old self) }
 
   // Rule 5: the edit is the desk's own, and is only turned down if it can't be saved.
   claim if RecordFile.add failed _ {
@@ -111,6 +117,7 @@ pub fn App.enter_number(edit self) {
 pub fn App.accuse(edit self, accusation: Answer) {
   claim if (old self).is_saved() { @is_saved() }
   claim if not (old self).is_recording() { RecordFile.add never called }
+  claim if old @is_practice { @is_practice and @has_standing_of(old self) }
 
   // The review is of the round that was played, and of the accusation that was made.
   claim @round() == old @round()
@@ -190,9 +197,25 @@ pub fn App.choose_round(edit self, position: Size) {
   }
 }
 
-// Opens a case afresh, as practice, unless the record has yet to finish it. Rules 5, 8 and 12:
-// practice would give free edits on that round's sheet, and then reveal its fault.
+// Opens a case afresh, as practice, unless the record has yet to finish it.
 pub fn App.practice(edit self, number: CaseNumber) {
+  claim if (old self).is_saved() { @is_saved() }
+  claim @has_standing_of(old self)
+  claim never uses files
+
+  // Rule 14: it's the case's own puzzle, with all of its edits left.
+  claim if @file is none or @file?.record.entry(number)?.outcome is not none {
+    @is_practice
+      and @case_number == number
+      and @logbook is none
+      and @phase is :playing(desk)
+      and desk.round.puzzle == generate(number)
+      and desk.round.experiments.is_empty()
+  } else {
+    // Rules 5, 8 and 12: practice would give free edits on that sheet, and then reveal its fault.
+    identical(self, App { ..old self, logbook: @logbook }) and @revisit() == (old self).revisit()
+  }
+
   if @file is some(file) and not file.record.is_finished(number) {
     if edit @logbook is some(logbook) {
       logbook.complaint = "Finish case {number} before you practice it. Enter resumes it."

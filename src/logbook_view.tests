@@ -1,9 +1,10 @@
 import system { FakeDisk }
 import ./helpers { accusing, editing }
-import ./player { Player }
+import ./player { Move, Player, keys_for, keys_to }
 import ./puzzle { CaseNumber, generate }
 import ./record { Outcome, Step }
 import ./record_file
+import ./suspects { Fault }
 
 with Fs, Disk, FileInfo, FileControl = FakeDisk.new()
 
@@ -114,6 +115,38 @@ test "a round that p refused can be resumed, and practiced once it's finished" {
   expect lines[0].starts_with("Case 6 Order form") and lines[14].ends_with("6 edits left")
   lines = player.press("lla\rrp")
   expect lines[0].starts_with("Case 6 Practice") and lines[14].ends_with("7 edits left")
+}
+
+// One round of practice, and the way to the next one.
+data Attempt { moves: [Move; 3], fault: Fault, way_back: WayBack }
+type WayBack = from_review | from_list | from_old_review | without_accusing
+
+test "however often a case is practiced, it starts the same and changes no score or record" (
+  number: CaseNumber,
+  attempts: [Attempt; 4],
+) {
+  puzzle = generate(number)
+  var player = game([editing(number +% 1, "B2", 1), accusing(number)], number +% 2)
+  var newcomer = Player.new(puzzle)
+  (opening, files) = (newcomer.press(""), copy Fs.files)
+  logbook = player.press("rj")
+  title = player.press("p")[0]
+  expect title.starts_with("Case {number} Practice ") and title.ends_with("Solved 1 of 1")
+
+  for attempt in attempts {
+    for move in attempt.moves { _ = player.press(keys_for(move.edit_in(puzzle))) }
+    accusation = "{keys_to(puzzle.culprit.mistake.at)}a{Int(attempt.fault) + 1}\r"
+    lines = player.press(match attempt.way_back {
+      :from_review => "{accusation}p"
+      :from_list => "{accusation}rjp"
+      :from_old_review => "{accusation}rj\rp"
+      :without_accusing => "rjp"
+    })
+
+    expect lines[0] == title and lines[1..23] == opening[1..23] and Fs.files == files
+  }
+
+  expect player.press("rj") == logbook
 }
 
 test "the longest facts fit, and the list scrolls to its end" {

@@ -52,6 +52,9 @@ fn main() {
   for row in 1..=100 { playing.press("j", ">{row} ") }
   playing.press("\x1b[F", ">1000 ")
   playing.press("\x1b[Hjjj\r", "D2 had a wrong row")
+  playing.press("p", "Practice")
+  playing.press("r\x1b[Fp", "Finish case 1000")
+  playing.press("\x1b[Hjjjp", "8 edits left")
   elapsed = Clock.monotonic() - started
   if elapsed > 10s { panic("the logbook took {elapsed}") }
   playing.quit()

@@ -11,6 +11,8 @@ fn main() {
     ("j20\r", "D2\u{a0}+121"),
     ("klla3\r", "Case closed!"),
     ("l", "ruled out 16 of 18 suspects"),
+    ("p", "Practice"),
+    ("lla3\r", "Right, with some luck!"),
     ("n", "Case 4"),
   ]
 
