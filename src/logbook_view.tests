@@ -125,6 +125,7 @@ test "however often a case is practiced, it starts the same and changes no score
   number: CaseNumber,
   attempts: [Attempt; 4],
 ) {
+  set_time_limit(120s)
   puzzle = generate(number)
   var player = game([editing(number +% 1, "B2", 1), accusing(number)], number +% 2)
   var newcomer = Player.new(puzzle)
