@@ -1,0 +1,52 @@
+# Reviews
+
+## 2027-01-09, at 4faa4ba
+
+Two small bugs. Nothing was found wrong in the puzzles, the verdicts, the reviews or practice.
+
+### Bugs, worst first
+
+**1. What's added to a record during its game is erased, with no warning.**
+- Input: finish case 4 in a record `bo`. Run `tmp/main --record ada 3` on a new record, and set B2
+  to 14. From another terminal, run `cat bo >> ada`, as someone might to merge two records.
+  `--report ada` now says "is damaged". Back in the game, set B2 to 15.
+- Right answer: the edit is refused at no cost, and the file is left alone. NOTES.md says that a
+  record that's "added to" is damaged, and that one that's "changed while its game runs can't be
+  saved to until it's back". That's what happens if it's moved or overwritten.
+- What it did: it accepted the edit, said nothing, and cut all of `bo`'s lines out of `ada`. The
+  report then succeeds, with case 3 alone. If `bo` was deleted after the `cat`, its rounds are gone.
+
+**2. Text that isn't a number can spend an edit, if it doesn't begin with a digit.**
+- Input: run `tmp/main 3`, go to the sheet, and in B2 type `=B3` and Enter, as in a spreadsheet. Or
+  type `$15` and Enter in B2, which is a count, or in C8, which is a rate.
+- Right answer: it's refused at no cost. NOTES.md says that a number may have "its own $ or % sign",
+  and that other text "is refused whole". The game does refuse `=B3` and `$5` in B2 if Enter is
+  pressed first to open the cell.
+- What it did: it dropped all that came before the first digit, and spent an edit on the rest:
+  "B2 9 → 3" (B3 holds 9), "B2 9 → 15" and "C8 10% → 15%". With a record, that edit is saved for
+  good. The cell does show just the digits before Enter is pressed.
+
+### For the owner to decide
+- **`p` on an unfinished round in the logbook is refused,** though the ticket makes no exception.
+  It's the open question in NOTES.md. Allowing it would reveal the fault of a round that still counts.
+- **A trainee can look up an unfinished round's fault.** With case 6 unfinished in a record, run
+  `tmp/main 6` without one and accuse anything. The review names D3's wrong row, and the record's
+  round can then be won with it. That matters if records are used to assess people.
+- **A refused accusation can count,** as README.md warns. With the save's last sync and the next
+  write both failing, the game said "Couldn't save the accusation", and stayed on the sheet. The
+  report then had that round as "wrong fault", and the next game opened it as practice.
+- **A pasted number is ignored, with no message,** in a terminal that marks pastes, such as tmux.
+  Typing `1`, pasting `15` and pressing Enter spends an edit on 1. No page says what a paste does.
+
+### What was tried
+- The ticket's cases A to F in the built program, at 80 by 24. Practice twice over, from each kind
+  of review, and from the logbook in the middle of another round. Cases 4,294,967,295 and then 0.
+- 48,000 random keys over 60 games on one record, each ended by a kill. None panicked, and no
+  finished line changed. Also odd text in a cell, Ctrl-Z, and screens from 1 by 1 to 300 by 100.
+- Cases 0 to 49,999 and the highest 10,000. Each was made within 7 ms, and allows fewer edits than
+  it has inputs. Wherever the review would say "no one edit rules it out", no permitted edit does.
+- Records that are empty, cut short, doubled, a folder, a pipe, a link or oddly named. One that's
+  moved or overwritten during its game, and then put back. A second game by a link or a hard link.
+  A limit on the file's size, and a failure of each sync in a save. A record of 10,000 rounds, whose
+  report took under 0.1 s.
+- Not tried: a real power cut, or a record that the user may not write, since this ran as root.
