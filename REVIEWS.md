@@ -50,3 +50,54 @@ Two small bugs. Nothing was found wrong in the puzzles, the verdicts, the review
   A limit on the file's size, and a failure of each sync in a save. A record of 10,000 rounds, whose
   report took under 0.1 s.
 - Not tried: a real power cut, or a record that the user may not write, since this ran as root.
+
+## 2027-01-09, a second review, at ff75ee2
+
+Two more small bugs, and the two above are still there. Again, nothing was found wrong in the
+puzzles, the verdicts or the reviews.
+
+### Bugs, worst first
+
+**1. After a game is killed during a save, what's added to its record is erased at the next start.**
+This is like the first bug above, but no game is running when the lines are added. It's rare, since
+the kill has to land within a save.
+- Input: finish a case in a record `bo`. Run `tmp/main --record ada 3` on a new record, set B2 to
+  14, and quit. Start again, and set B2 to 15, with a kill at the save's last write:
+  `strace -f -o /dev/null -e inject=pwrite64:signal=KILL:when=4 tmp/main --record ada`. Then run
+  `cat bo >> ada`, `tmp/main --report ada` and `tmp/main --record ada`, and quit at the briefing.
+- Right answer: both say that `ada` is damaged, exit with status 1 and leave it alone. NOTES.md says
+  that a record that's "added to" is damaged, and README.md that it's "refused if it's damaged when
+  it's opened". The addition is a whole record, and can't be part of an interrupted save.
+- What it did: both exited with status 0 and no warning. The report had Ada's round alone. Starting
+  the game cut the file from 696 bytes to 261, which erased all of `bo`'s lines.
+
+**2. Backspace does nothing on a terminal that sends Ctrl-H for it,** as a VT100 or a VT220 does.
+- Input: run `stty erase ^H` and `tmp/main 3`. In C2, type `13`, Backspace (the byte 8), `4` and
+  Enter.
+- Right answer: "C2 $11 → $14", as when Backspace sends the byte 127. It's the terminal's erase key.
+- What it did: it kept the 3, said nothing, and spent an edit on "C2 $11 → $134". The cell does show
+  the digits before Enter is pressed, and Esc still drops them.
+
+### For the owner to decide
+- **A record that comes back as a copy can't be saved to.** During a game, move it to another file
+  system and back. It has the same name and bytes, but every edit and accusation is then refused
+  with "it has changed since it was read". NOTES.md says that saving stops "until it's back". Nothing
+  is lost, and starting the game again mends it, but the message doesn't say so.
+
+### What was tried
+- 240 rounds in the built program, from random case numbers, with edits that favored zeros, limits,
+  repeated numbers and putting a number back. A new model read the revealed formulas off the screen,
+  and worked out the suspects from NOTES.md. It agreed with every total, suspect, reason for ruling
+  one out, suggested edit, verdict and line of the report.
+- 28,817 reports, three at a time, while a game saved 1,000 rounds. None failed or changed a finished
+  line. Four games started at once on a missing record, 25 times: one got in each time.
+- A full disk, a lasting disk error and a kill, at each write of a save and at its resize. Every edit
+  that was seen was kept, none that was refused counted, and the next game could save.
+- A record that may not be written, from the start and from the middle of a round, and one in a
+  folder that may not be written. Paths through a linked folder and `..`, a dangling link, a name of
+  255 bytes, and one that isn't UTF-8. As a record: a report, a copy with CRLF, a device, and 2 GB of
+  zeros, which took 5 s to refuse.
+- Closing the terminal, Ctrl-C, SIGHUP, SIGINT, SIGQUIT and SIGTERM while typing, and no terminal.
+- Scrolling a full notebook, also while accusing and after resuming. A logbook of 120 rounds, by
+  keys, click and wheel. Keys sent in one burst, and control keys and odd numbers in a cell.
+- Not tried: a real power cut, or a record on a network file system.
