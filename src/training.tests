@@ -1,7 +1,8 @@
 // The real main keeps a record on a simulated machine, where it can be killed and run twice.
 import extra/tui
 import server/scenarios {
-  HostProcess, becomes_true, main_host, read_file, run_command, start_command, wait,
+  HostProcess, becomes_true, main_host, read_file, read_file_bytes, run_command, start_command,
+  wait,
 }
 import ./formula { address }
 import ./main
@@ -371,4 +372,41 @@ test "of two games that begin a record together, one plays and a report never fa
     expect progress[..2].has(rounds())
     expect becomes_true(1m, () => shows(game, "7 edits left")) and rounds() == progress[1]
   }))
+}
+
+// The bytes of a record in which case 4 was finished.
+fn record_of_bo() -> List<u8> {
+  game = start_with("--record bo 4")
+  enter(game, "D3", 10)
+  accuse(game, "E3", :short_range)
+  stop(game)
+  bytes_of("bo")
+}
+
+fn bytes_of(name: Str) -> List<u8> { read_file_bytes(name) else panic("{name} is missing") }
+
+fn change_in_place(contents: [u8]) {
+  main_host().edit_disk((edit disk) => disk.files["ada"] = copy contents)
+}
+
+test "nothing is saved to a record that's added to during its game, until it's cut back"
+    with scenarios {
+  scenarios.run(main.main, autostart: false, () => {
+    bo = record_of_bo()
+    game = start("3")
+    enter(game, "B2", 14)
+    before = bytes_of("ada")
+    change_in_place(before + bo)
+
+    enter(game, "B2", 15)
+    expect screen(game)[1] == "B2 Couldn't save the edit: it has changed since it was read."
+    expect screen(game)[4].contains(" 14▲ ") and shows(game, "7 edits left")
+    accuse(game, "D2", :wrong_row)
+    expect screen(game)[1] == "D2 Couldn't save the accusation: it has changed since it was read."
+    expect shows(game, "7 edits left") and bytes_of("ada") == before + bo
+
+    change_in_place(before)
+    enter(game, "B2", 15)
+    expect shows(game, "B2 14 → 15") and rounds() == ["3,order form,unfinished,2,8,,,"]
+  })
 }
