@@ -1,6 +1,7 @@
 import file_details
 import system { FakeDisk }
-import ./helpers { accusing, editing, record_of }
+import ./helpers { accusing, editing, record_of, set }
+import ./puzzle { CaseNumber }
 
 with Fs, Disk, FileInfo, FileControl = FakeDisk.new()
 
@@ -145,4 +146,70 @@ test "a save doesn't undo steps that its game doesn't know of" {
   ahead.add(steps[0])
   expect file.add(steps[1]) fails io.Error { reason: :changed, .. }
   expect read("record") == record_of(steps[..1])
+}
+
+// Unlike `editing`, this doesn't take the time to make the case.
+fn first_edit(case_number: CaseNumber) -> Step {
+  Step { case_number, allowed: 8, action: :edited(set("B2", 5)) }
+}
+
+// What another program might add to the end of a record.
+type Addition = line_break | zero | note | step | record
+
+fn Addition.bytes(self) -> List<u8> {
+  line = "{json.encode(first_edit(99))}\n"
+  text: Text = match self {
+    :line_break => "\n"
+    :zero => "\0"
+    :note => "Ada did well today.\n"
+    :step => line
+    :record => "{header(Seal {}.after(line), :rest)}{line}"
+  }
+
+  text.into_bytes()
+}
+
+// The disk fails at most twice in a save, each time after this many more changes.
+type Failures = List<Changes> where it.size <= 2
+type Changes = Int where 0 <= it <= 7
+type Event = save(Failures) | add(Addition) | cut_back
+type Events = List<Event> where it.size <= 12
+
+fn play_out(events: [Event]) {
+  var (file, _lock) = open("record")
+  var added = 0
+  for i, event in events {
+    before = copy Fs.files["record"]
+    match event {
+      :add(addition) => {
+        Fs.files["record"].extend(addition.bytes())
+        added += addition.bytes().size
+      }
+      :cut_back => Fs.files["record"].truncate(before.size - replace(edit added, 0))
+      :save(failures) => {
+        step = first_edit(CaseNumber(i))
+        if added > 0 {
+          expect file.add(step) fails io.Error { reason: :changed, .. }
+          expect Fs.files["record"] == before
+        } else if not failures.is_empty() {
+          Fs.failing_changes = failures.map(changes => Int(changes))
+          file.add(step) catch _ {}
+          Fs.failing_changes = []
+        } else if read("record") == file.record {
+          file.add(step)
+          expect read("record") == file.record
+        }
+      }
+    }
+  }
+}
+
+test "a game saves just when nothing has been added to its record" (events: Events) {
+  run_as_written()  // The events hold this test's faults.
+  play_out(events)
+}
+
+test "a game tells an addition from what its own failed save has left" {
+  failures: Failures = [each(0..=7), each(0..3)]
+  play_out([:save(failures), :add(each(Addition.all)), :save([]), :cut_back, :save([])])
 }

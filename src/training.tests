@@ -1,8 +1,9 @@
 // The real main keeps a record on a simulated machine, where it can be killed and run twice.
+import sim
 import extra/tui
 import server/scenarios {
-  HostProcess, becomes_true, main_host, read_file, read_file_bytes, run_command, start_command,
-  wait,
+  HostProcess, becomes_true, main_host, read_file, read_file_bytes, remove_file, run_command,
+  start_command, wait,
 }
 import ./formula { address }
 import ./main
@@ -408,5 +409,39 @@ test "nothing is saved to a record that's added to during its game, until it's c
     change_in_place(before)
     enter(game, "B2", 15)
     expect shows(game, "B2 14 → 15") and rounds() == ["3,order form,unfinished,2,8,,,"]
+  })
+}
+
+const note = "Ada did well today.\n"
+
+// Adds the note to the record just before each file operation of the job in turn, and lists those
+// at which it was erased. `prepare` sets the job up afresh.
+fn moments_of_loss(prepare: fn() -> HostProcess, job: concurrent fn(HostProcess)) -> List<Int> {
+  var lost = List<Int>()
+  for operation in 1..100 {
+    remove_file("ada")
+    game = prepare()
+    (_, added) = sim.pause_at_file_operation(
+      operation,
+      1m,
+      () => job(game),
+      _ => change_in_place(concat([bytes_of("ada"), note])),
+    )
+
+    game.signal(:kill)
+    if added is none { return lost }
+    if not bytes_of("ada").contains(note) { lost.push(operation) }
+  }
+
+  panic("the job never ended")
+}
+
+test "what's added during a save is kept, but for the instant of the game's own write"
+    with scenarios {
+  scenarios.run(main.main, autostart: false, () => {
+    lost = moments_of_loss(() => start("3"), game => enter(game, "B2", 14))
+
+    // These are the two calls that follow the game's last look: one cuts the file, and one writes.
+    expect lost == [lost[0], lost[0] + 1]
   })
 }
