@@ -22,6 +22,8 @@
 12. Nothing shown about an unfinished round gives away its fault.
 13. Practice changes neither my score nor my record, however often I play it.
 14. A practice round has the same sheet, fault and number of edits as its case always has.
+15. The game never erases what something else added to my record, within the limit that README.md
+    gives.
 
 ## Other rules
 - A count may be set from 0 to 99, money from $0 to $999, and a rate from 0% to 100%, all in whole
@@ -68,7 +70,8 @@
   it opens what `n` would after the round that was finished last, or else a random case.
 - A missing record is created as the game starts. An empty file isn't a record. One that has been
   cut short, changed or added to is damaged. A game won't start on one that it may not write.
-- A record that's moved, replaced or changed while its game runs can't be saved to until it's back.
+- A record that's moved, replaced, changed or added to while its game runs can't be saved to until
+  it's back as it was.
 - The report and the logbook list rounds in the order that they entered the record. The logbook
   opens at the first.
 - Leaving a round for another, or for practice, keeps its saved edits. A practice round is dropped.

@@ -21,6 +21,9 @@ fn Seal.after(self, lines: [u8]) -> Seal {
   Seal { size: @size + lines.size, checksum: crc.crc32(@checksum, lines) }
 }
 
+// Where those lines end in the file.
+fn Seal.end(self) -> Int { header_size + @size }
+
 // During a save, anything may follow the lines that count, and the header may not be on the disk
 // yet. At rest, nothing follows them, and they're known to be durable.
 type Stage = rest | save
@@ -40,7 +43,7 @@ fn decode(contents: [u8]) -> (Record, Seal) {
   lines = contents[header_size..][..size]
   seal = Seal {}.after(lines)
   is_whole = contents.starts_with(header(seal, :save))
-    or (contents.starts_with(header(seal, :rest)) and contents.size == header_size + size)
+    or (contents.starts_with(header(seal, :rest)) and contents.size == seal.end())
   if not is_whole { fail Problem.damaged }
 
   var record = Record.new()
@@ -84,7 +87,13 @@ pub fn read(path: Path) -> Record {
 }
 
 // A record, and where it's saved.
-pub type RecordFile { pub readonly record: Record, seal: Seal, path: Path, identity: io.Stat }
+pub type RecordFile {
+  pub readonly record: Record,
+  seal: Seal,
+  path: Path,
+  identity: io.Stat,
+  leftover: List<u8>,  // What an unfinished save may have written after the lines that count.
+}
 
 // Opens a record for a game, or begins one. Other games are kept out until the lock is dropped.
 pub fn open(path: Path) -> (RecordFile, io.Lock) {
@@ -96,7 +105,8 @@ pub fn open(path: Path) -> (RecordFile, io.Lock) {
   lock = io.lock(path, 0s) catch io.Error { reason: :busy, .. } { fail Problem.in_use }
   contents = file.read_all()
   (record, seal) = decode(contents)
-  opened = RecordFile { record, seal, path, identity: file.stat() }
+  leftover = contents[seal.end()..]
+  var opened = RecordFile { record, seal, path, identity: file.stat(), leftover }
 
   // Rule 10: this game will show what the last one was saving. If that one's sync failed, only
   // writing the header again makes it durable.
@@ -132,22 +142,38 @@ fn RecordFile.reopen(self) -> io.File {
   file
 }
 
-// Whether the lines that count in the file are just those of this record.
+// Whether the file has just this record's lines, and nothing that another program has added.
 fn RecordFile.is_intact(self, file: io.File) -> Bool {
-  file.read_exact(0, header_size + @seal.size) is some(contents)
+  file.read_exact(0, @seal.end()) is some(contents)
     and Stage.all.any(stage => contents.starts_with(header(@seal, stage)))
     and Seal {}.after(contents[header_size..]) == @seal
+    and @has_no_addition(file)
+}
+
+// Rule 15: whether all that follows the lines that count was left by a save, and so may be cut off.
+fn RecordFile.has_no_addition(self, file: io.File) -> Bool {
+  var tail = List.filled(@leftover.size, u8(0))
+  count = file.read_at(@seal.end(), edit tail)
+  @leftover.starts_with(tail[..count]) and file.size() == @seal.end() + count
 }
 
 // Makes the file hold the sealed lines and then this one. If it stops at any point, the file reads
 // as it did before, or with the whole line.
-fn RecordFile.append(self, file: io.File, line: [u8]) {
+fn RecordFile.append(edit self, file: io.File, line: [u8]) {
   commit(file, @seal)
-  end = header_size + @seal.size
-  file.resize(end)
-  file.write_at(end, line)
+
+  // Other programs ignore the lock, and may have added something during that sync.
+  if not @has_no_addition(file) {
+    if @leftover.is_empty() { file.write_at(0, header(@seal, :rest)) }
+    fail file.error(:changed)
+  }
+
+  file.resize(@seal.end())
+  @leftover = copy line
+  file.write_at(@seal.end(), line)
   file.sync()
   commit(file, @seal.after(line))
+  @leftover = []
 
   // The line is saved now. If this is lost, the next game to open the record writes it again.
   file.write_at(0, header(@seal.after(line), :rest)) catch _ {}
