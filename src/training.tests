@@ -445,3 +445,43 @@ test "what's added during a save is kept, but for the instant of the game's own 
     expect lost == [lost[0], lost[0] + 1]
   })
 }
+
+// Begins a record with one edit, and kills its game before this file operation of a second one.
+// Returns false if that save has fewer operations.
+fn is_killed_during_a_save(operation: Int) -> Bool {
+  remove_file("ada")
+  game = start("3")
+  enter(game, "B2", 14)
+  (_, killed) =
+    sim.pause_at_file_operation(operation, 1m, () => enter(game, "B2", 15), _ => game.signal(:kill))
+
+  game.signal(:kill)
+  killed is not none
+}
+
+test "a record that's added to after a kill is damaged, and opens without the addition"
+    with scenarios {
+  set_time_limit(120s)
+  scenarios.run(main.main, autostart: false, () => {
+    bo = record_of_bo()
+    var operation = 1, outcomes = Set<List<Text>>()
+    while is_killed_during_a_save(operation) {
+      left = bytes_of("ada")
+      change_in_place(left + bo)
+      for command in ["--report ada", "--record ada"] {
+        refusal = run_command(command, has_terminal: command == "--record ada")
+        expect refusal.exit_code == 1 and refusal.stderr.contains("ada is damaged")
+        expect bytes_of("ada") == left + bo
+      }
+
+      change_in_place(left)
+      reported = rounds()
+      stop(start())
+      expect rounds() == reported
+      outcomes.add(reported)
+      operation += 1
+    }
+
+    expect outcomes == Set.of(progress[1..=2])
+  })
+}
