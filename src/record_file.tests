@@ -1,7 +1,10 @@
 import file_details
 import system { FakeDisk }
 import ./helpers { accusing, editing, record_of, set }
+import ./formula { Address, max_columns, max_rows }
 import ./puzzle { CaseNumber }
+import ./record { Outcome }
+import ./suspects { Answer }
 
 with Fs, Disk, FileInfo, FileControl = FakeDisk.new()
 
@@ -212,4 +215,57 @@ test "a game saves just when nothing has been added to its record" (events: Even
 test "a game tells an addition from what its own failed save has left" {
   failures: Failures = [each(0..=7), each(0..3)]
   play_out([:save(failures), :add(each(Addition.all)), :save([]), :cut_back, :save([])])
+}
+
+// A record of one edit, with these bytes left after it by an interrupted save. The first version of
+// the game left its records like this too.
+fn interrupted(leftover: [u8]) -> List<u8> {
+  line = "{json.encode(first_edit(3))}\n"
+  concat([header(Seal {}.after(line), :save), line, leftover])
+}
+
+fn expect_recovery(leftover: [u8]) {
+  Fs.files["record"] = interrupted(leftover)
+  expect read("record") == record_of([first_edit(3)])
+  save_all([first_edit(4)])
+  expect read("record") == record_of([first_edit(3), first_edit(4)])
+}
+
+fn longest_line() -> Text {
+  at = Address { column: max_columns - 1, row: max_rows }
+  most = at.column * at.row  // A case allows fewer edits than it has inputs.
+  outcome = Outcome {
+    accusation: Answer { at, fault: :pasted_constant },
+    verdict: :wrong_fault,
+    exposed: most,
+    sure: most,
+    fault: :pasted_constant,
+  }
+
+  step = Step { case_number: CaseNumber.max_value(), allowed: most, action: :accused(outcome) }
+  "{json.encode(step)}\n"
+}
+
+test "an interrupted save of any step opens, whatever a power cut has made of its line" (
+  step: Step,
+  garbage: List<u8>,
+) {
+  line = "{json.encode(step)}\n"
+  expect_recovery(line)
+  expect_recovery(concat([garbage, line]).first_items(line.size))
+}
+
+test "after any part of a line, even the shortest record with a round in it is refused" {
+  line = longest_line()
+  for written in 0..=line.size {
+    expect_recovery(line[..written])
+    expect_refusal(interrupted(concat([line[..written], Addition.record.bytes()])), :damaged)
+  }
+}
+
+test "no more than 256 bytes are ever taken for what a save left" (addition: List<u8>, fill: u8) {
+  padded = addition + List.filled(257, fill)
+  expect_recovery(padded[..256])
+  expect_refusal(interrupted(padded[..257]), :damaged)
+  expect_refusal(interrupted(padded), :damaged)
 }
