@@ -24,7 +24,7 @@ fn Seal.after(self, lines: [u8]) -> Seal {
 // Where those lines end in the file.
 fn Seal.end(self) -> Int { header_size + @size }
 
-// During a save, anything may follow the lines that count, and the header may not be on the disk
+// During a save, another line may follow those that count, and the header may not be on the disk
 // yet. At rest, nothing follows them, and they're known to be durable.
 type Stage = rest | save
 
@@ -36,14 +36,24 @@ fn header(seal: Seal, stage: Stage) -> Text {
 
 const header_size = header(Seal {}, :rest).size
 
+// No step's line is longer than this.
+const max_line_bytes = 256
+
+// Rule 15: whether an interrupted save could have left these bytes. A power cut can garble its
+// line, line breaks and all, but can't lengthen it, or put another record in it.
+fn could_be_leftover(tail: [u8]) -> Bool {
+  tail.size <= max_line_bytes and not tail.contains(title)
+}
+
 fn decode(contents: [u8]) -> (Record, Seal) {
   rest = contents.strip_prefix(title) else fail Problem.not_a_record
   size = rest.cut(' ').0.parse_digits(10) else fail Problem.damaged
   if size > contents.size - header_size { fail Problem.damaged }
   lines = contents[header_size..][..size]
   seal = Seal {}.after(lines)
-  is_whole = contents.starts_with(header(seal, :save))
-    or (contents.starts_with(header(seal, :rest)) and contents.size == seal.end())
+  tail = contents[seal.end()..]
+  is_whole = (contents.starts_with(header(seal, :save)) and could_be_leftover(tail))
+    or (contents.starts_with(header(seal, :rest)) and tail.is_empty())
   if not is_whole { fail Problem.damaged }
 
   var record = Record.new()
