@@ -1,7 +1,11 @@
 // Rule 16: an edit is spent only on the number that the player's whole text reads as.
+import system { FakeDisk }
 import ./formula { address }
 import ./player { Player, keys_to }
 import ./puzzle { generate }
+import ./record_file
+
+with Fs, Disk, FileInfo, FileControl = FakeDisk.new()
 
 fn to(name: Str) -> Text { keys_to(address(name)) }
 
@@ -26,4 +30,90 @@ test "text that isn't a number is refused, though the cell wasn't opened first" 
   expect player.press("{to("C2")}$15\r")[4] == "2 Grips 9 $15▲ $135▲"
   [heading, made] = notebook(edit player) else panic("there isn't just one edit")
   expect heading.ends_with(" 7 edits left") and made.starts_with("1 C2 $11 → $15 ")
+}
+
+// An input of each kind in case 3.
+table Input | cell: Str | before: Str | after: Str | most: Int | opening: Int {
+  count     | "B2"      | ""          | ""         | 99        | 9
+  price     | "C2"      | "$"         | ""         | 999       | 11
+  rate      | "C8"      | ""          | "%"        | 100       | 10
+}
+
+// The number that entering this text should put in the input, worked out apart from the game.
+fn Input.edit_for(self, text: Str) -> Int? {
+  bare = text.trim()
+  unsigned = bare.strip_prefix(@before) else bare
+  number = try (unsigned.strip_suffix(@after) else unsigned).to_int()
+  if 0 <= number <= @most and number != @opening { number } else { none }
+}
+
+// Presses Enter, and expects the edit that the whole text asks for, or else a refusal.
+fn expect_entry(edit player: Player, input: Input, text: Str) {
+  bar = player.press("\r")[1]
+  made = notebook(edit player)
+  if input.edit_for(text) is some(number) {
+    expect made[0].ends_with(" 7 edits left") and made[1].starts_with("1 {input.cell} ")
+    expect made[1].contains(" → {input.before}{number}{input.after} ")
+  } else {
+    expect made == untouched
+    expect bar.starts_with("{input.cell} It has ") == not text.is_empty()
+  }
+}
+
+test "on an input, each printable key but the sheet's own begins the text" {
+  var player = Player.new(generate(3)), sheet_keys = "hjklaq?"
+  if each(false, true) {
+    player = Player.with_record(record_file.open("ada").0, 3)
+    sheet_keys.add("r")
+  }
+
+  for code in 0x20..0x7f {
+    key = "{Char(u8(code))}"
+    if sheet_keys.contains(key) { continue }
+    expect player.press("{key}5")[4] == "2 Grips {key.trim()}5_ $11 $99"
+    _ = player.press("\x1b")
+  }
+}
+
+// Most texts of random characters would be far from any number.
+type Piece = digit(u8) | dollar | percent | space | ascii(u8) | other(Char)
+
+fn Piece.char(self) -> Char {
+  match self {
+    :digit(choice) => Char('0' + choice % 10)
+    :dollar => '$'
+    :percent => '%'
+    :space => ' '
+    :ascii(choice) => Char(choice % 0x80)
+    :other(char) => char
+  }
+}
+
+type Action = key(Piece)
+type Actions = List<Action> where it.size <= 5
+
+test "an edit is spent on just what the whole text reads as, however it was put in" (
+  input: Input,
+  opens_first: Bool,
+  actions: Actions,
+) {
+  var player = Player.new(generate(3)), text = "", is_open = opens_first
+  _ = player.press(to(input.cell) + if opens_first { "\r" } else { "" })
+  for action in actions {
+    match action {
+      :key(piece) => {
+        // These keys are commands, and not text.
+        key = piece.char()
+        if key < ' ' or key is '\x7f' | '?' { continue }
+        if not is_open and key is 'h' | 'j' | 'k' | 'l' | 'a' | 'q' { continue }
+        _ = player.press("{key}")
+        text.push_char(key)
+        is_open = true
+      }
+    }
+
+    expect notebook(edit player) == untouched
+  }
+
+  expect_entry(edit player, input, text)
 }
