@@ -24,12 +24,15 @@
 14. A practice round has the same sheet, fault and number of edits as its case always has.
 15. The game never erases what something else added to my record, within the limit that README.md
     gives.
+16. An edit is spent only on the number that my whole text reads as, however I began it.
 
 ## Other rules
 - A count may be set from 0 to 99, money from $0 to $999, and a rate from 0% to 100%, all in whole
   numbers. A percentage is rounded to the dollar, with halves away from zero.
 - A number may be typed with its own $ or % sign. Other text, such as 2.5, is refused whole. The
   cursor stays in its cell until a number is accepted or dropped, and the arrows do nothing.
+- On an input, any printable character but the sheet's own keys opens the cell, and begins its text.
+  Those keys are `h`, `j`, `k`, `l`, `a`, `q`, `?`, and `r` if there's a record.
 - Each edit stays in place. Putting a number back costs an edit, and entering the number that a cell
   already has is refused.
 - A case allows as many edits as the game's own solution takes, which is fewer than it has inputs.

@@ -42,12 +42,16 @@ fn browse(edit desk: Desk, has_logbook: Bool) -> Request? {
     if arrows.is_pressed(direction) { desk.move(direction) }
   }
 
-  // If the start of -7 or .5 were ignored, the rest would be taken for the number.
-  read_typing(edit desk, key => key is '0'..='9' | '-' | '.' | ',')
   if ui.is_pressed(:enter) { desk.start_typing() }
   if ui.is_pressed(:char('a')) { desk.start_accusing() }
   if ui.is_pressed(:char('q')) { ui.quit() }
-  if has_logbook and ui.is_pressed(:char('r')) { :logbook } else { none }
+  if has_logbook and ui.is_pressed(:char('r')) { return :logbook }
+
+  // Rule 16: on an input, any key that the sheet hasn't taken above begins the text. Elsewhere,
+  // only what looks like a number gets a refusal.
+  is_on_input = desk.round.puzzle.sheet.input_at(desk.cursor) is not none
+  read_typing(edit desk, key => is_on_input or key is '0'..='9' | '-' | '.' | ',')
+  none
 }
 
 fn type_number(edit desk: Desk) -> Request? {

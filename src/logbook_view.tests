@@ -49,7 +49,7 @@ test "the hints mention the logbook, and fit" {
 
 test "without a record, there's no logbook" {
   var player = Player.new(generate(3))
-  before = player.press(each("", "lla\r"))
+  before = player.press(each("ll", "lla\r"))
   expect player.press("r") == before and not before.join(" ").contains("logbook")
 }
 

@@ -260,8 +260,10 @@ test "the review's hints mention practice" {
 }
 
 test "on the sheet, p is no command" {
-  before = each("", "5\r", "lla", "?")
+  before = each("ll", "5\rll", "lla", "?")
   expect lines_after("{before}p") == lines_after(before)
+  expect lines_after("p")[4] == "2 Pens p_ $10 $40"
+  expect lines_after("5\rp")[4] == "2 Pens p_ $10 $50▲"
   expect lines_after("5p")[4] == "2 Pens 5p_ $10 $40"
 }
 
