@@ -38,6 +38,9 @@ pub fn keys_to(at: Address) -> Text {
   "hhhhhhkkkkkkkkkk" + "l".repeat(at.column - 1) + "j".repeat(at.row - 2)
 }
 
+// What a terminal that marks pastes sends for this text.
+pub fn paste(text: Str) -> Text { "\x1b[200~{text}\x1b[201~" }
+
 // The Esc drops the number if it was refused.
 pub fn keys_for(change: Edit) -> Text { "{keys_to(change.at)}{change.number}\r\x1b" }
 

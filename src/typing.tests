@@ -1,7 +1,7 @@
 // Rule 16: an edit is spent only on the number that the player's whole text reads as.
 import system { FakeDisk }
 import ./formula { address }
-import ./player { Player, keys_to }
+import ./player { Player, keys_to, paste }
 import ./puzzle { generate }
 import ./record_file
 
@@ -30,6 +30,29 @@ test "text that isn't a number is refused, though the cell wasn't opened first" 
   expect player.press("{to("C2")}$15\r")[4] == "2 Grips 9 $15▲ $135▲"
   [heading, made] = notebook(edit player) else panic("there isn't just one edit")
   expect heading.ends_with(" 7 edits left") and made.starts_with("1 C2 $11 → $15 ")
+}
+
+test "a paste adds to the cell's text, and only Enter spends the edit" {
+  var player = Player.new(generate(3))
+  expect player.press(paste("15{each("\n", "\r", "\r\n")}"))[4] == "2 Grips 15_ $11 $99"
+  expect notebook(edit player) == untouched
+  _ = player.press("\r")
+  expect notebook(edit player)[1].starts_with("1 B2 9 → 15 ")
+
+  expect player.press("l1{paste("15")}\r")[4] == "2 Grips 15 $115▲ $1,035▲"
+  made = notebook(edit player)
+  expect made[0].ends_with(" 6 edits left") and made[2].starts_with("2 C2 $11 → $115 ")
+}
+
+test "pasted text isn't taken for keys, or its lines for one number" {
+  var player = Player.new(generate(3))
+  for text in ["1{each("\n", "\r", "\r\n")}5", "q"] {
+    expect player.press("{paste(text)}\r")[1] == "B2 It has to be a whole number from 0 to 99."
+    _ = player.press("\x1b")
+  }
+
+  expect player.press("ll{paste("a1\n")}")[1] == "D2 Only an input can be edited."
+  expect notebook(edit player) == untouched and not player.session.has_quit()
 }
 
 // An input of each kind in case 3.
