@@ -1,5 +1,6 @@
 // Rule 16: an edit is spent only on the number that the player's whole text reads as.
 import system { FakeDisk }
+import extra/tui
 import ./formula { address }
 import ./player { Player, keys_to, paste }
 import ./puzzle { generate }
@@ -99,7 +100,7 @@ test "on an input, each printable key but the sheet's own begins the text" {
 }
 
 // Most texts of random characters would be far from any number.
-type Piece = digit(u8) | dollar | percent | space | ascii(u8) | other(Char)
+type Piece = digit(u8) | dollar | percent | space | cr | lf | ascii(u8) | other(Char)
 
 fn Piece.char(self) -> Char {
   match self {
@@ -107,12 +108,18 @@ fn Piece.char(self) -> Char {
     :dollar => '$'
     :percent => '%'
     :space => ' '
+    :cr => '\r'
+    :lf => '\n'
     :ascii(choice) => Char(choice % 0x80)
     :other(char) => char
   }
 }
 
-type Action = key(Piece)
+type Pieces = List<Piece> where it.size <= 4
+
+fn text_of(pieces: [Piece]) -> Text { pieces.map(piece => "{piece.char()}").join("") }
+
+type Action = key(Piece) | paste(Pieces)
 type Actions = List<Action> where it.size <= 5
 
 test "an edit is spent on just what the whole text reads as, however it was put in" (
@@ -133,10 +140,72 @@ test "an edit is spent on just what the whole text reads as, however it was put 
         text.push_char(key)
         is_open = true
       }
+      :paste(pieces) => {
+        _ = player.press(paste(text_of(pieces)))
+        last = pieces.find_last_where(piece => piece.char() is not '\r' | '\n') else -1
+        text.add(text_of(pieces[..last + 1]))
+        is_open = true
+      }
     }
 
     expect notebook(edit player) == untouched
   }
 
   expect_entry(edit player, input, text)
+}
+
+// Pastes the text in B2, and expects all but that cell to look as it does when it's opened by
+// Enter.
+fn expect_paste_in_its_cell(text: Str) {
+  var player = Player.new(generate(3))
+  opened = player.frame_after("\r").text()
+  pasted = player.frame_after("\x1b{paste(text)}").text()
+  expect not player.session.has_quit() and pasted.lines().size == opened.lines().size
+  for row, line in pasted.lines() {
+    wanted = opened.lines()[row]
+    if row != 4 {
+      expect line == wanted
+      continue
+    }
+
+    expect tui.display_width(line) == tui.display_width(wanted)
+    expect line.starts_with(wanted.cut('_').0.trim_end())
+      and line.ends_with(wanted.cut('_').1 else "")
+    expect line != wanted or text.is_blank()
+  }
+}
+
+test "a paste stays inside its cell" (text: Text, pieces: Pieces) {
+  expect_paste_in_its_cell("{text.replace("\x1b[201~", "")}{text_of(pieces)}")
+}
+
+test "control characters, and wide and invisible ones, stay inside their cell" {
+  expect_paste_in_its_cell(
+    each(
+      "1\t\t\t5",
+      "1\n\n5",
+      "\x1b[2J",
+      "\x03",
+      "?",
+      "１５",
+      "😀",
+      "e\u{301}",
+      "\u{202e}1",
+      "\u{200b}",
+    )
+  )
+}
+
+test "where a digit is refused, a paste is refused in the same words" {
+  keys = each(to("D2"), to("B7"), "1\r2\r3\r4\r5\r6\r7\r8\r")
+  var one = Player.new(generate(3)), other = Player.new(generate(3))
+  expect one.press("{keys}{paste(each("15", "a1\n", "q", ""))}") == other.press("{keys}1")
+}
+
+test "a paste does nothing in an accusation, the briefing, a review or the logbook" {
+  var player = Player.with_record(record_file.open("ada").0, 3)
+  before = player.press(each("lla", "?", "1?", "lla\r", "lla\rn5\rr", "lla\rr\r"))
+  for text in ["2", "\r", "q", "n", "p", "j", "l", "r", "?", "\x1b"] {
+    expect player.press(paste(text)) == before and not player.session.has_quit()
+  }
 }
