@@ -24,7 +24,8 @@
 14. A practice round has the same sheet, fault and number of edits as its case always has.
 15. The game never erases what something else added to my record, within the limit that README.md
     gives.
-16. An edit is spent only on the number that my whole text reads as, however I began it.
+16. An edit is spent only on the number that my whole text reads as, however I began it, and
+    whether I typed or pasted it.
 
 ## Other rules
 - A count may be set from 0 to 99, money from $0 to $999, and a rate from 0% to 100%, all in whole
@@ -33,6 +34,12 @@
   cursor stays in its cell until a number is accepted or dropped, and the arrows do nothing.
 - On an input, any printable character but the sheet's own keys opens the cell, and begins its text.
   Those keys are `h`, `j`, `k`, `l`, `a`, `q`, `?`, and `r` if there's a record.
+- On an input, a paste opens the cell if need be, and adds to its text. Line breaks at the paste's
+  end are ignored, and one between two numbers makes the text no number. It never acts as keys, so
+  only my own Enter spends the edit. On another cell it's refused as a digit is, and in an accusation
+  or on another screen it does nothing. All this needs a terminal that marks pastes.
+- Spaces, tabs and line breaks around a number are ignored. A cell shows each of them as a space, and
+  shows `?` for any other character that isn't printable or isn't one column wide.
 - Each edit stays in place. Putting a number back costs an edit, and entering the number that a cell
   already has is refused.
 - A case allows as many edits as the game's own solution takes, which is fewer than it has inputs.

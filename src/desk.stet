@@ -62,16 +62,23 @@ pub fn Desk.start_typing(edit self) {
   if @complaint is none { @task = :typing("") }
 }
 
-pub fn Desk.type_char(edit self, key: Char) {
-  // Rule 5: nothing that's typed is dropped, which would leave another number.
-  claim if (old @task) is :typing(before) { @task is :typing(after) and after == "{before}{key}" }
+// Adds a key's character, or a paste, to the cell's text.
+pub fn Desk.add_text(edit self, text: Str) {
+  // Rule 16: nothing is dropped, which would leave another number. That goes for the text that
+  // opens the cell too.
+  claim if (old @task) is :typing(before) { @task is :typing(after) and after == "{before}{text}" }
+  claim if (old @task) is :browsing
+      and @round.experiments.size < @round.puzzle.solution.size
+      and @round.puzzle.sheet.inputs.any(input => input.at == @cursor) {
+    @task is :typing(after) and after == text
+  }
 
   // Nothing is spent until the number is entered.
   claim @round == old @round
 
   if @task is :browsing { @start_typing() }
   if edit @task is :typing(typed) {
-    typed.push_char(key)
+    typed.add(text)
     @complaint = none
   }
 }

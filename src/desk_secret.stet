@@ -18,12 +18,12 @@ pub fn starting_to_type_keeps_the_secret(edit one: Desk, edit other: Desk) {
   other.start_typing()
 }
 
-pub fn typing_keeps_the_secret(edit one: Desk, edit other: Desk, key: Char) {
+pub fn typing_keeps_the_secret(edit one: Desk, edit other: Desk, text: Str) {
   proved require one.looks_like(other)
   claim one.looks_like(other)
 
-  one.type_char(key)
-  other.type_char(key)
+  one.add_text(text)
+  other.add_text(text)
 }
 
 pub fn erasing_keeps_the_secret(edit one: Desk, edit other: Desk) {

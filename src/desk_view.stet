@@ -15,6 +15,9 @@ const narrowest_column = 9
 // A cell shows only the end of what's typed, if it's longer than this.
 const typing_width = 6
 
+// A cell that's copied from a spreadsheet ends with one of these, or both.
+const line_breaks = ascii_set("\r\n")
+
 // What the player asks for that the desk can't do by itself, since it involves the record.
 pub type Request = enter_number | accuse(Answer) | logbook
 
@@ -85,9 +88,12 @@ fn name_the_fault(edit desk: Desk, chosen: Fault) -> Request? {
 
 fn read_typing(edit desk: Desk, is_wanted: fn(Char) -> Bool) {
   ui.on_event(event => {
-    :key(:char(key), :plain) = event else return false
-    if not is_wanted(key) { return false }
-    desk.type_char(key)
+    match event {
+      :key(:char(key), :plain) if is_wanted(key) => desk.add_text("{key}")
+      :paste(text) => desk.add_text(text.trim_end_chars(line_breaks))
+      else => return false
+    }
+
     true
   })
 }
@@ -118,7 +124,7 @@ fn draw_cell(desk: Desk, at: Address) -> Cell {
       typed
     }
 
-    return Cell { run: run("{in_view}_", Style { ..look.moved, reverse: true }) }
+    return Cell { run: run("{one_column_each(in_view)}_", Style { ..look.moved, reverse: true }) }
   }
 
   round = desk.round
@@ -138,6 +144,18 @@ fn draw_cell(desk: Desk, at: Address) -> Cell {
     run: run(unit.format(number), Style { ..style, reverse: is_selected }),
     mark: if number > before { "▲" } else if number < before { "▼" } else { " " },
   }
+}
+
+// The grid gives a character one column, so one that would take more or less gets a stand-in.
+fn one_column_each(text: Str) -> Text {
+  var shown = ""
+  for char in text.chars {
+    // It's measured between two others, since it may join either.
+    fits = not char.is_unsafe_to_print() and tui.display_width("x{char}x") == 3
+    shown.push_char(if fits { char } else if char is '\t' | '\n' | '\r' { ' ' } else { '?' })
+  }
+
+  shown
 }
 
 // Rule 8: the formula bar and the cells are drawn from what the player may know, and nothing else.

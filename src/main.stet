@@ -30,7 +30,8 @@ const time_to_stop = 5s
 // Takes over the terminal, runs the view until it ends, and then puts the terminal back.
 fn run_on_screen(edit app: App) -> ui.Ending {
   (ending, received) = terminal.full_screen(time_to_stop, screen => with ScreenIo = screen.io() {
-    options = ui.Options { uses_alt: false }
+    // A paste has to arrive whole, or a line break inside it could be taken for its end.
+    options = ui.Options { uses_alt: false, max_paste_bytes: Size.largest() }
     ui.run(edit app, options, (edit draft, edit provider) => with ui.View = edit provider {
       view.show(edit draft)
     })
