@@ -56,6 +56,13 @@ test "pasted text isn't taken for keys, or its lines for one number" {
   expect notebook(edit player) == untouched and not player.session.has_quit()
 }
 
+test "Backspace erases, whichever byte the terminal sends for it" {
+  var player = Player.new(generate(3))
+  expect player.press("l13{each("\x08", "\x7f")}4\r")[4] == "2 Grips 9 $14▲ $126▲"
+  made = notebook(edit player)
+  expect made[0].ends_with(" 7 edits left") and made[1].starts_with("1 C2 $11 → $14 ")
+}
+
 // An input of each kind in case 3.
 table Input | cell: Str | before: Str | after: Str | most: Int | opening: Int {
   count     | "B2"      | ""          | ""         | 99        | 9
