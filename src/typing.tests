@@ -126,7 +126,7 @@ type Pieces = List<Piece> where it.size <= 4
 
 fn text_of(pieces: [Piece]) -> Text { pieces.map(piece => "{piece.char()}").join("") }
 
-type Action = key(Piece) | paste(Pieces)
+type Action = key(Piece) | paste(Pieces) | backspace(is_ctrl_h: Bool)
 type Actions = List<Action> where it.size <= 5
 
 test "an edit is spent on just what the whole text reads as, however it was put in" (
@@ -152,6 +152,10 @@ test "an edit is spent on just what the whole text reads as, however it was put 
         last = pieces.find_last_where(piece => piece.char() is not '\r' | '\n') else -1
         text.add(text_of(pieces[..last + 1]))
         is_open = true
+      }
+      :backspace(is_ctrl_h) => {
+        _ = player.press(if is_ctrl_h { "\x08" } else { "\x7f" })
+        _ = text.pop()
       }
     }
 
