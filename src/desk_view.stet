@@ -60,7 +60,9 @@ fn browse(edit desk: Desk, has_logbook: Bool) -> Request? {
 fn type_number(edit desk: Desk) -> Request? {
   look.key_hints([("0-9", "type a number"), ("Enter", "spend an edit"), ("Esc", "cancel")])
   read_typing(edit desk, _ => true)
-  if ui.is_pressed(:backspace) { desk.erase_char() }
+
+  // Some terminals send Ctrl-H for Backspace.
+  if ui.is_pressed(:backspace) or ui.is_pressed(:char('h'), mods: :ctrl) { desk.erase_char() }
   if ui.is_pressed(:escape) { desk.cancel() }
   if ui.is_pressed(:enter) { :enter_number } else { none }
 }

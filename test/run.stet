@@ -7,7 +7,7 @@ fn main() {
 
   // In case 3, D2 reads its quantity from row 3.
   steps = [
-    ("\r15\r", "no total moved"),
+    ("\r13\x085\r", "no total moved"),
     ("j2\x1b[200~0\r\x1b[201~\r", "D2\u{a0}+121"),
     ("klla3\r", "Case closed!"),
     ("l", "ruled out 16 of 18 suspects"),
