@@ -1,9 +1,7 @@
 # Notes
 
 ## Open questions
-- Should `p` in the logbook's list practice a round that's unfinished? The ticket makes no exception
-  for one, but practice would give free edits on its sheet and then reveal its fault, against rules
-  5, 8 and 12. So here `p` is refused for such a round, and the logbook says to finish it first.
+None.
 
 ## Rules that must always hold
 1. The sheet looks perfectly right when a round opens: the fault changes none of its numbers.
@@ -36,10 +34,10 @@
   Those keys are `h`, `j`, `k`, `l`, `a`, `q`, `?`, and `r` if there's a record.
 - On an input, a paste opens the cell if need be, and adds to its text. Line breaks at the paste's
   end are ignored, and one between two numbers makes the text no number. It never acts as keys, so
-  only my own Enter spends the edit. On another cell it's refused as a digit is, and in an accusation
-  or on another screen it does nothing. All this needs a terminal that marks pastes.
-- Spaces, tabs and line breaks around a number are ignored. A cell shows each of them as a space, and
-  shows `?` for any other character that isn't printable or isn't one column wide.
+  only my own Enter spends the edit. On another cell it's refused as a digit is, and in an
+  accusation or on another screen it does nothing. All this needs a terminal that marks pastes.
+- Spaces, tabs and line breaks around a number are ignored. A cell shows each of them as a space,
+  and shows `?` for any other character that isn't printable or isn't one column wide.
 - Each edit stays in place. Putting a number back costs an edit, and entering the number that a cell
   already has is refused.
 - A case allows as many edits as the game's own solution takes, which is fewer than it has inputs.
@@ -72,6 +70,8 @@
 - Opening an unfinished round resumes it. Opening a finished case by its number is practice.
 - `p` opens a case as practice: in any review, that review's case, even without a record, and in the
   logbook's list, the selected round's if it's finished. In an empty logbook it does nothing.
+  It's refused for an unfinished round, where it would give free edits and then reveal the fault,
+  and the logbook says to finish that round first.
 - Practice starts with the opening numbers, an empty notebook and all of the case's edits, and ends
   in the usual review.
 - `n` goes on from the case of the review that's in view, even a practice round's or one that's
@@ -81,7 +81,8 @@
 - A missing record is created as the game starts. An empty file isn't a record. One that has been
   cut short, changed or added to is damaged. A game won't start on one that it may not write.
 - A record that's moved, replaced, changed or added to while its game runs can't be saved to until
-  it's back as it was.
+  it's back as it was. A copy that's put in its place isn't that record come back, so the player
+  has to start the game again.
 - The report and the logbook list rounds in the order that they entered the record. The logbook
   opens at the first.
 - Leaving a round for another, or for practice, keeps its saved edits. A practice round is dropped.
