@@ -414,35 +414,44 @@ test "nothing is saved to a record that's added to during its game, until it's c
 
 const note = "Ada did well today.\n"
 
-// Adds the note to the record just before each file operation of the job in turn, and lists those
-// at which it was erased. `prepare` sets the job up afresh.
-fn moments_of_loss(prepare: fn() -> HostProcess, job: concurrent fn(HostProcess)) -> List<Int> {
+// Adds the note to the record just before each file operation of a save in turn, and lists those at
+// which it was erased.
+fn moments_of_loss(failing_changes: [Int]) -> List<Int> {
   var lost = List<Int>()
   for operation in 1..100 {
     remove_file("ada")
-    game = prepare()
+    game = start("3")
+    main_host().edit_disk((edit disk) => disk.failing_changes = copy failing_changes)
     (_, added) = sim.pause_at_file_operation(
       operation,
       1m,
-      () => job(game),
+      () => enter(game, "B2", 14),
       _ => change_in_place(concat([bytes_of("ada"), note])),
     )
 
     game.signal(:kill)
+
+    // A refused save has some left.
+    main_host().edit_disk((edit disk) => disk.failing_changes = [])
     if added is none { return lost }
     if not bytes_of("ada").contains(note) { lost.push(operation) }
   }
 
-  panic("the job never ended")
+  panic("the save never ended")
 }
 
 test "what's added during a save is kept, but for the instant of the game's own write"
     with scenarios {
+  set_time_limit(120s)
   scenarios.run(main.main, autostart: false, () => {
-    lost = moments_of_loss(() => start("3"), game => enter(game, "B2", 14))
+    lost = moments_of_loss([])
 
     // These are the two calls that follow the game's last look: one cuts the file, and one writes.
     expect lost == [lost[0], lost[0] + 1]
+
+    // If the line's sync fails, one more call cuts the line off again.
+    lost_in_failure = moments_of_loss([4])
+    expect lost_in_failure.size == 3 and lost_in_failure[..2] == lost
   })
 }
 
