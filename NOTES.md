@@ -31,7 +31,8 @@ None.
 - A number may be typed with its own $ or % sign. Other text, such as 2.5, is refused whole. The
   cursor stays in its cell until a number is accepted or dropped, and the arrows do nothing.
 - On an input, any printable character but the sheet's own keys opens the cell, and begins its text.
-  Those keys are `h`, `j`, `k`, `l`, `a`, `q`, `?`, and `r` if there's a record.
+  Those keys are `h`, `j`, `k`, `l`, `a`, `q`, `?`, and `r` if there's a record. A control key, such
+  as Tab, is never part of the text.
 - On an input, a paste opens the cell if need be, and adds to its text. Line breaks at the paste's
   end are ignored, and one between two numbers makes the text no number. It never acts as keys, so
   only my own Enter spends the edit. On another cell it's refused as a digit is, and in an

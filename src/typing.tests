@@ -63,6 +63,14 @@ test "Backspace erases, whichever byte the terminal sends for it" {
   expect made[0].ends_with(" 7 edits left") and made[1].starts_with("1 C2 $11 → $14 ")
 }
 
+test "a control character does nothing as a key, and is no part of a number in a paste" {
+  control = each("\x01", "\u{80}", "\u{9b}")
+  var player = Player.new(generate(3))
+  expect player.press("{control}1{control}5")[4] == "2 Grips 15_ $11 $99"
+  expect player.press(paste(control))[4] == "2 Grips 15?_ $11 $99"
+  expect player.press("\r")[1] == "B2 It has to be a whole number from 0 to 99."
+}
+
 // An input of each kind in case 3.
 table Input | cell: Str | before: Str | after: Str | most: Int | opening: Int {
   count     | "B2"      | ""          | ""         | 99        | 9
@@ -144,6 +152,7 @@ test "an edit is spent on just what the whole text reads as, however it was put 
         if key < ' ' or key is '\x7f' | '?' { continue }
         if not is_open and key is 'h' | 'j' | 'k' | 'l' | 'a' | 'q' { continue }
         _ = player.press("{key}")
+        if key is '\u{80}'..='\u{9f}' { continue }  // These are control keys that do nothing.
         text.push_char(key)
         is_open = true
       }
