@@ -69,7 +69,7 @@ pub fn App.case_in_view(self) -> CaseNumber { @revisit()?.case_number else @case
 fn App.is_recording(self) -> Bool { @file is not none and not @is_practice }
 
 // Rules 10 and 11: whether the record has just the edits that are on the screen, and the outcome
-// that's in the review. Rule 12: practice is only of a case that the record has finished.
+// that's in the review. Rule 8: practice is only of a case that the record has finished.
 pub spec fn App.is_saved(self) -> Bool {
   some(file) = @file else return true
   if @is_practice { return file.record.is_finished(@case_number) }
@@ -81,7 +81,7 @@ pub spec fn App.is_saved(self) -> Bool {
     }
 }
 
-// Rule 13: whether the score and the record are as they were before.
+// Rule 12: whether the score and the record are as they were before.
 spec fn App.has_standing_of(self, before: App) -> Bool {
   @played == before.played and @solved == before.solved and identical(@file, before.file)
 }
@@ -179,7 +179,7 @@ pub fn App.choose_round(edit self, position: Size) {
   claim if (old self).is_saved() { @is_saved() }
   claim @played == old @played and @solved == old @solved
 
-  // Rule 12: only a finished round has a review. Rule 11: it's of the edits and the accusation that
+  // Rule 8: only a finished round has a review. Rule 11: it's of the edits and the accusation that
   // were saved.
   claim if @revisit() is some(revisit) {
     @file?.record.entries.get(position) is some(chosen)
@@ -203,7 +203,7 @@ pub fn App.practice(edit self, number: CaseNumber) {
   claim @has_standing_of(old self)
   claim never uses files
 
-  // Rule 14: it's the case's own puzzle, with all of its edits left.
+  // Rule 13: it's the case's own puzzle, with all of its edits left.
   claim if @file is none or @file?.record.entry(number)?.outcome is not none {
     @is_practice
       and @case_number == number
@@ -212,7 +212,7 @@ pub fn App.practice(edit self, number: CaseNumber) {
       and desk.round.puzzle == generate(number)
       and desk.round.experiments.is_empty()
   } else {
-    // Rules 5, 8 and 12: practice would give free edits on that sheet, and then reveal its fault.
+    // Rules 5 and 8: practice would give free edits on that sheet, and then reveal its fault.
     identical(self, App { ..old self, logbook: @logbook }) and @revisit() == (old self).revisit()
   }
 

@@ -64,7 +64,7 @@ pub fn Desk.start_typing(edit self) {
 
 // Adds a key's character, or a paste, to the cell's text.
 pub fn Desk.add_text(edit self, text: Str) {
-  // Rule 16: nothing is dropped, which would leave another number. That goes for the text that
+  // Rule 15: nothing is dropped, which would leave another number. That goes for the text that
   // opens the cell too.
   claim if (old @task) is :typing(before) { @task is :typing(after) and after == "{before}{text}" }
   claim if (old @task) is :browsing

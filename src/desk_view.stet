@@ -50,7 +50,7 @@ fn browse(edit desk: Desk, has_logbook: Bool) -> Request? {
   if ui.is_pressed(:char('q')) { ui.quit() }
   if has_logbook and ui.is_pressed(:char('r')) { return :logbook }
 
-  // Rule 16: on an input, any key that the sheet hasn't taken above begins the text. Elsewhere,
+  // Rule 15: on an input, any key that the sheet hasn't taken above begins the text. Elsewhere,
   // only what looks like a number gets a refusal.
   is_on_input = desk.round.puzzle.sheet.input_at(desk.cursor) is not none
   read_typing(edit desk, key => is_on_input or key is '0'..='9' | '-' | '.' | ',')

@@ -14,7 +14,7 @@ table result_name(verdict: Verdict) -> Str {
 
 // The round's fact for each of the headings.
 pub fn of(entry: Entry) -> [Text; 8] {
-  // Rule 12: an unfinished round's fault, and whether it's exposed or sure, are left out.
+  // Rule 8: an unfinished round's fault, and whether it's exposed or sure, are left out.
   claim if entry.outcome is none { result[5] == "" and result[6] == "" and result[7] == "" }
 
   [

@@ -7,7 +7,7 @@ import ./round { Round }
 import ./sheet { Edit }
 import ./suspects { Answer, Fault }
 
-// How a round ended. Rule 12: nothing else in a record depends on the planted fault.
+// How a round ended. Rule 8: nothing else in a record depends on the planted fault.
 pub data Outcome { accusation: Answer, verdict: Verdict, exposed: Size?, sure: Size?, fault: Fault }
 
 // Rule 11: whether the outcome says just what the review does.

@@ -39,7 +39,7 @@ const header_size = header(Seal {}, :rest).size
 // No step's line is longer than this.
 const max_line_bytes = 256
 
-// Rule 15: whether an interrupted save could have left these bytes. A power cut can garble its
+// Rule 14: whether an interrupted save could have left these bytes. A power cut can garble its
 // line, line breaks and all, but can't lengthen it, or put another record in it.
 fn could_be_leftover(tail: [u8]) -> Bool {
   tail.size <= max_line_bytes and not tail.contains(title)
@@ -160,7 +160,7 @@ fn RecordFile.is_intact(self, file: io.File) -> Bool {
     and @has_no_addition(file)
 }
 
-// Rule 15: whether all that follows the lines that count was left by a save, and so may be cut off.
+// Rule 14: whether all that follows the lines that count was left by a save, and so may be cut off.
 fn RecordFile.has_no_addition(self, file: io.File) -> Bool {
   var tail = List.filled(@leftover.size, u8(0))
   count = file.read_at(@seal.end(), edit tail)

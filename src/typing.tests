@@ -1,4 +1,4 @@
-// Rule 16: an edit is spent only on the number that the player's whole text reads as.
+// Rule 15: an edit is spent only on the number that the player's whole text reads as.
 import system { FakeDisk }
 import extra/tui
 import ./formula { address }
