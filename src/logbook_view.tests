@@ -1,10 +1,10 @@
 import system { FakeDisk }
 import ./helpers { accusing, editing }
-import ./player { Move, Player, keys_for, keys_to }
+import ./player { Move, Player, keys_for, keys_to_accuse }
 import ./puzzle { CaseNumber, generate }
 import ./record { Outcome, Step }
 import ./record_file
-import ./suspects { Fault }
+import ./suspects { Answer, Fault }
 
 with Fs, Disk, FileInfo, FileControl = FakeDisk.new()
 
@@ -136,7 +136,7 @@ test "however often a case is practiced, it starts the same and changes no score
 
   for attempt in attempts {
     for move in attempt.moves { _ = player.press(keys_for(move.edit_in(puzzle))) }
-    accusation = "{keys_to(puzzle.culprit.mistake.at)}a{Int(attempt.fault) + 1}\r"
+    accusation = keys_to_accuse(Answer { at: puzzle.culprit.mistake.at, fault: attempt.fault })
     lines = player.press(match attempt.way_back {
       :from_review => "{accusation}p"
       :from_list => "{accusation}rjp"

@@ -1,4 +1,5 @@
 // Whole rounds are checked against the plain spreadsheet in workbook.tests.
+import ./player { Move }
 import ./puzzle { CaseNumber, Puzzle, generate }
 import ./review { accuse, findings_of, way_to_test }
 import ./round { Round }
@@ -6,22 +7,10 @@ import ./sheet { Edit, Mistake, Sheet, edited }
 import ./suspects { Answer, Fault }
 import ./workbook { totals }
 
-// Small numbers make new zeros and twins, which is when two formulas are hardest to tell apart.
-type Choice = small(Small) | any_number(u16) | highest
-type Small = Int where 0 <= it <= 2
-
-fn play(number: CaseNumber, moves: [(u8, Choice)]) -> Round {
+fn play(number: CaseNumber, moves: [Move]) -> Round {
   var round = Round.new(generate(number))
-  inputs = copy round.puzzle.sheet.inputs
-  for (position, choice) in moves {
-    input = inputs[Int(position) % inputs.size]
-    new_number = match choice {
-      :small(small) => small
-      :any_number(drawn) => Int(drawn) % (input.unit.most + 1)
-      :highest => input.unit.most
-    }
-
-    round.make_edit(Edit { at: input.at, number: new_number }) catch reason {
+  for move in moves {
+    round.make_edit(move.edit_in(round.puzzle)) catch reason {
       expect reason is :unchanged | :no_edits_left
     }
   }
@@ -29,10 +18,7 @@ fn play(number: CaseNumber, moves: [(u8, Choice)]) -> Round {
   round
 }
 
-test "the player sees what the revealed formulas give" (
-  number: CaseNumber,
-  moves: List<(u8, Choice)>,
-) {
+test "the player sees what the revealed formulas give" (number: CaseNumber, moves: List<Move>) {
   round = play(number, moves)
   sheet = round.puzzle.sheet
   edits = round.experiments.map(experiment => experiment.change)
@@ -45,7 +31,7 @@ test "the player sees what the revealed formulas give" (
 
 test "the review clears a suspect just when its numbers would have differed" (
   number: CaseNumber,
-  moves: List<(u8, Choice)>,
+  moves: List<Move>,
   fault: Fault,
 ) {
   round = play(number, moves)

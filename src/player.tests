@@ -1,4 +1,4 @@
-// Plays the game as a person does, with only the keys and a screen of 80 by 24.
+// Plays the game as a person does, with only the keys and a screen, which is usually 80 by 24.
 import extra/term_ui as ui
 import extra/tui { Frame }
 import ./app { App }
@@ -8,13 +8,19 @@ import ./puzzle { CaseNumber, Puzzle }
 import ./record_file { RecordFile }
 import ./round { Round }
 import ./sheet { Edit }
+import ./suspects { Answer }
 import ./view
 
-pub type Player { app: App, pub session: ui.Session }
+pub type Player { pub readonly app: App, pub session: ui.Session }
 
-pub fn Player.new(take puzzle: Puzzle) -> Player {
+// A game as it starts, with its briefing in view.
+pub fn Player.at_briefing(case_number: CaseNumber, size: (Int, Int) = (80, 24)) -> Player {
+  Player { app: App.new(case_number), session: ui.Session.new(size) }
+}
+
+pub fn Player.new(take puzzle: Puzzle, size: (Int, Int) = (80, 24)) -> Player {
   app = App { case_number: 1, is_briefing: false, phase: :playing(Desk.new(Round.new(puzzle))) }
-  Player { app, session: ui.Session.new((80, 24)) }
+  Player { app, session: ui.Session.new(size) }
 }
 
 pub fn Player.with_record(take file: RecordFile, case_number: CaseNumber) -> Player {
@@ -27,9 +33,13 @@ pub fn Player.frame_after(edit self, keys: Str) -> Frame {
   @session.render((edit provider) => with ui.View = edit provider { view.show(edit @app) })
 }
 
-// The screen's lines after these keys, with single spaces between their words and no scroll bar.
-pub fn Player.press(edit self, keys: Str) -> List<Text> {
-  text = @frame_after(keys).text().replace("\u{a0}", " ").replace("┃", "").replace("│", "")
+// The screen's lines after these keys.
+pub fn Player.press(edit self, keys: Str) -> List<Text> { lines_of(@frame_after(keys)) }
+
+// A screen's lines, with single spaces between their words.
+pub fn lines_of(frame: Frame, has_scroll_bar: Bool = false) -> List<Text> {
+  var text = frame.text().replace("\u{a0}", " ")
+  if not has_scroll_bar { text = text.replace("┃", "").replace("│", "") }
   text.lines().map(line => line.words().list().join(" "))
 }
 
@@ -43,6 +53,10 @@ pub fn paste(text: Str) -> Text { "\x1b[200~{text}\x1b[201~" }
 
 // The Esc drops the number if it was refused.
 pub fn keys_for(change: Edit) -> Text { "{keys_to(change.at)}{change.number}\r\x1b" }
+
+pub fn keys_to_accuse(accusation: Answer) -> Text {
+  "{keys_to(accusation.at)}a{Int(accusation.fault) + 1}\r"
+}
 
 // Random edits seldom narrow a case down, so some are taken from its solution. Small numbers make
 // new zeros and twins, and the highest ones make the longest lines.

@@ -3,7 +3,7 @@
 import system { FakeDisk }
 import ./facts
 import ./formula { Address }
-import ./player { Move, Player, keys_for, keys_to }
+import ./player { Move, Player, keys_for, keys_to_accuse }
 import ./puzzle { CaseNumber, Puzzle, generate }
 import ./record_file
 import ./review { way_to_test }
@@ -231,10 +231,6 @@ fn Guess.answer_in(self, puzzle: Puzzle) -> Answer {
     :right_cell(fault) => Answer { at: puzzle.culprit.mistake.at, fault }
     :any_total(choice, fault) => Answer { at: cells[Int(choice) % cells.size].at, fault }
   }
-}
-
-fn keys_to_accuse(accusation: Answer) -> Text {
-  "{keys_to(accusation.at)}a{Int(accusation.fault) + 1}\r"
 }
 
 // Plays the round, and reads every page of its review.

@@ -7,15 +7,13 @@ import server/scenarios {
 }
 import ./formula { address }
 import ./main
-import ./player { keys_for, keys_to }
-import ./suspects { Fault }
+import ./player { keys_to, keys_to_accuse, lines_of }
+import ./suspects { Answer, Fault }
 
-// The screen's lines, with single spaces between their words.
 fn screen(game: HostProcess) -> List<Text> {
   var pane = tui.Pane.new(80, 24, 0)
   _ = pane.push(game.terminal_output().bytes)
-  text = pane.frame(0).text().replace("\u{a0}", " ").replace("┃", "").replace("│", "")
-  text.lines().map(line => line.words().list().join(" "))
+  lines_of(pane.frame(0))
 }
 
 fn shows(game: HostProcess, text: Str) -> Bool { screen(game).join("\n").contains(text) }
@@ -45,7 +43,7 @@ fn enter(game: HostProcess, name: Str, number: Int) {
 }
 
 fn accuse(game: HostProcess, name: Str, fault: Fault) {
-  press(game, "{keys_to(address(name))}a{Int(fault) + 1}\r")
+  press(game, keys_to_accuse(Answer { at: address(name), fault }))
 }
 
 // The report's lines, after its heading.

@@ -1,47 +1,29 @@
-// A Session runs the view with no terminal.
-import extra/tui { Frame }
-import ./desk { Desk }
+// The screens, mostly in a game that's small enough to check by hand.
 import ./helpers { small_puzzle }
-import ./player { Player, keys_to }
+import ./player { Player, keys_to, lines_of }
 import ./puzzle { CaseNumber, generate }
-import ./round { Round }
 import ./sheet { Unit }
 
-fn frame_after(edit app: App, keys: Str, size: (Int, Int) = (80, 24)) -> Frame {
-  var session = ui.Session.new(size)
-  session.send_keys(keys, uses_alt: false)
-  session.render((edit provider) => with ui.View = edit provider { show(edit app) })
-}
+// In the small order, this is a subtotal that stops short of row 4.
+const short_subtotal = "D5 =SUM(D2:D3)"
 
-// The small order, whose subtotal stops short of row 4 unless another culprit is given.
-fn small_game(culprit: Str = "D5 =SUM(D2:D3)") -> App {
-  App {
-    case_number: 1,
-    is_briefing: false,
-    phase: :playing(Desk.new(Round.new(small_puzzle(culprit)))),
-  }
-}
-
-// The lines of the small game's screen after these keys, with single spaces between their words.
+// The screen after these keys, in a new game with that fault.
 fn lines_after(keys: Str, rows: Int = 24) -> List<Text> {
-  var app = small_game()
-  frame_after(edit app, keys, (80, rows))
-    .text()
-    .lines()
-    .map(line => line.replace("\u{a0}", " ").words().list().join(" "))
+  var player = Player.new(small_puzzle(short_subtotal), (80, rows))
+  lines_of(player.frame_after(keys), has_scroll_bar: true)
 }
 
 test "the game opens with a briefing, which can be read again" {
-  var app = App.new(1)
-  expect frame_after(edit app, "").text().contains("one hidden formula is wrong")
-  expect frame_after(edit app, "\r").text().contains("Notebook")
+  var player = Player.at_briefing(1)
+  expect player.frame_after("").text().contains("one hidden formula is wrong")
+  expect player.frame_after("\r").text().contains("Notebook")
   expect lines_after("5\r?").has("A good tester knows that:")
   expect lines_after("5\r?\x1b") == lines_after("5\r")
 }
 
 test "the briefing says all that a player needs in order to be sure" {
-  var app = App.new(1)
-  text = frame_after(edit app, "").text()
+  var player = Player.at_briefing(1)
+  text = player.frame_after("").text()
   expect not text.contains("…")
 
   // Each of these rules keeps some slips that look right off the list of suspects.
@@ -146,9 +128,9 @@ test "an edit is spent just when all that was typed is a new number in range" (
   third: Stroke?,
 ) {
   typed = "{first % 3}{second?.keys() else ""}{third?.keys() else ""}"
-  var app = small_game()
-  _ = frame_after(edit app, "l{typed}\r")  // This is a price of $10.
-  made = app.round().experiments.map(experiment => experiment.change.number)
+  var player = Player.new(small_puzzle(short_subtotal))
+  _ = player.frame_after("l{typed}\r")  // This is a price of $10.
+  made = player.app.round().experiments.map(experiment => experiment.change.number)
   if typed.trim().to_int() is some(number) and number <= 999 and number != 10 {
     expect made == [number]
   } else {
@@ -231,15 +213,15 @@ test "a suspect that's still standing comes with a first edit that would expose 
 }
 
 test "the review doesn't suggest the very edit that failed to rule a suspect out" {
-  var app = small_game("D2 =40")
-  lines = frame_after(edit app, "9\rlla\rl").text().lines()  // D2 stays at $40 under both.
+  var player = Player.new(small_puzzle("D2 =40"))
+  lines = player.frame_after("9\rlla\rl").text().lines()  // D2 stays at $40 under both.
   expect lines.any(line => line.contains("Edit 1: B2 4 → 9"))
   expect lines.any(line => line.contains("=B3*C2") and line.contains("open with C2 → $20"))
 }
 
 test "the review says so if no first edit tells a suspect from the planted fault" {
-  var app = small_game("D6 =0")
-  lines = frame_after(edit app, "lla\rl").text().lines()
+  var player = Player.new(small_puzzle("D6 =0"))
+  lines = player.frame_after("lla\rl").text().lines()
   expect lines.any(line => line.contains("=ROUND(D5*0%)") and line.contains("no one edit rules"))
 }
 
@@ -268,15 +250,14 @@ test "on the sheet, p is no command" {
 }
 
 test "the highest case is followed by case 0" {
-  var app = App.new(CaseNumber.max_value())
-  app.next_case()
-  expect app.case_number == 0
+  var player = Player.at_briefing(CaseNumber.max_value())
+  expect player.press("\rlla\rn")[0].starts_with("Case 0 ")
 }
 
 test "Page Up scrolls the notebook back" {
-  var app = small_game()
-  expect not frame_after(edit app, "5\r6\r7\r", (80, 14)).text().contains("4 → 5")
-  expect frame_after(edit app, "\x1b[5~", (80, 14)).text().contains("4 → 5")
+  var player = Player.new(small_puzzle(short_subtotal), (80, 14))
+  expect not player.frame_after("5\r6\r7\r").text().contains("4 → 5")
+  expect player.frame_after("\x1b[5~").text().contains("4 → 5")
 }
 
 test "a new edit brings the notebook back to its end" {
@@ -287,25 +268,25 @@ test "a new edit brings the notebook back to its end" {
 }
 
 test "at 80 by 24 every number is in view, however large" (number: CaseNumber, choices: [u8; 9]) {
-  var app = App.new(number)
-  sheet = copy app.round().puzzle.sheet
-  _ = frame_after(edit app, "\r")
+  var player = Player.at_briefing(number)
+  sheet = copy player.app.round().puzzle.sheet
+  _ = player.frame_after("\r")
   for choice in choices {
     input = sheet.inputs[Int(choice) % sheet.inputs.size]
-    text = frame_after(edit app, "{keys_to(input.at)}{input.unit.most}\r\x1b").text()
+    text = player.frame_after("{keys_to(input.at)}{input.unit.most}\r\x1b").text()
     expect not text.contains("…")
     for total in sheet.totals {
-      shown = Unit.dollars.format(app.round().shown().number(total.at))
+      shown = Unit.dollars.format(player.app.round().shown().number(total.at))
       expect text.lines()[total.at.row + 2].contains(shown)
     }
   }
 }
 
 test "at 80 by 24 every formula is revealed in full" (number: CaseNumber) {
-  var app = App.new(number)
-  puzzle = copy app.round().puzzle
+  var player = Player.at_briefing(number)
+  puzzle = copy player.app.round().puzzle
   mistake = puzzle.culprit.mistake
-  text = frame_after(edit app, "\r{keys_to(mistake.at)}a\r").text()
+  text = player.frame_after("\r{keys_to(mistake.at)}a\r").text()
   expect not text.contains("…")
   for total in puzzle.sheet.totals {
     formula = if total.at == mistake.at { mistake.formula } else { total.formula }
@@ -314,28 +295,29 @@ test "at 80 by 24 every formula is revealed in full" (number: CaseNumber) {
 }
 
 test "before any edit, nothing on the screen depends on the culprit" {
-  var one = small_game(), other = small_game("D2 =B3*C2")
+  var one = Player.new(small_puzzle(short_subtotal))
+  var other = Player.new(small_puzzle("D2 =B3*C2"))
   keys = "{"l".repeat(each(0..3))}{"j".repeat(each(0..6))}{each("", "a", "\r")}"
-  expect frame_after(edit one, keys).runs() == frame_after(edit other, keys).runs()
+  expect one.frame_after(keys).runs() == other.frame_after(keys).runs()
 }
 
 const all_keys: List<Text> =
   "0,4,9,h,j,k,l,l,a,n,p,?,\r,\r,\r,\x1b,\x7f".split(',').map(key => "{key}")
 
 test "no key but n changes the puzzle" (number: CaseNumber, choices: List<u8>) {
-  var app = App.new(number)
+  var player = Player.at_briefing(number)
   for choice in choices.first_items(60) {
     key = all_keys[Int(choice) % all_keys.size]
-    before = copy app.round().puzzle
-    _ = frame_after(edit app, key)
-    expect key == "n" or app.round().puzzle == before
-    expect app.round().edits_left() >= 0 and app.solved <= app.played
+    before = copy player.app.round().puzzle
+    _ = player.frame_after(key)
+    expect key == "n" or player.app.round().puzzle == before
+    expect player.app.round().edits_left() >= 0 and player.app.solved <= player.app.played
   }
 }
 
 test "any screen size can be drawn" (number: CaseNumber, columns: u8, rows: u8) {
-  var app = App.new(number)
+  var player = Player.at_briefing(number, (columns, rows))
   for keys in ["", "\r", "98\r", "llllla", "\r", "l", "l"] {
-    expect frame_after(edit app, keys, (columns, rows)).columns == columns
+    expect player.frame_after(keys).columns == columns
   }
 }
