@@ -2,7 +2,7 @@
 import system { FakeDisk }
 import extra/tui
 import ./formula { address }
-import ./player { Player, keys_to, paste }
+import ./player { Player, keys_to, lines_of, paste }
 import ./puzzle { generate }
 import ./record_file
 
@@ -16,6 +16,51 @@ fn notebook(edit player: Player) -> List<Text> {
 }
 
 const untouched: List<Text> = ["Notebook ●●●●●●●● 8 edits left"]
+
+// The screen after these keys, in a new game of case 3.
+fn lines_after(keys: Str) -> List<Text> {
+  var player = Player.new(generate(3))
+  lines_of(player.frame_after(keys), has_scroll_bar: true)
+}
+
+test "a number can be corrected or abandoned as it's typed" {
+  expect lines_after("\r12")[4] == "2 Grips 12_ $11 $99"
+  expect lines_after("12\x7f5\r")[15].starts_with("1 B2 9 → 15 ")
+  expect lines_after("12\x1b") == lines_after("")
+  expect lines_after("\r\r") == lines_after("")
+}
+
+test "a refused edit says why, and costs nothing" {
+  (keys, complaint) = each(
+    ("100\r", "B2 It has to be a whole number from 0 to 99."),
+    ("99999999999999999999999\r", "B2 It has to be a whole number from 0 to 99."),
+    ("09\r", "B2 It has that number already."),
+    ("ll5", "D2 Only an input can be edited."),
+    ("{to("B7")}\r", "B7 Only an input can be edited."),
+  )
+
+  var player = Player.new(generate(3))
+  expect player.press(keys)[1] == complaint and notebook(edit player) == untouched
+}
+
+test "a price with cents or a negative number doesn't spend an edit on another number" {
+  var player = Player.new(generate(3))
+  lines = player.press("l{each("2.5", "2,5", "-7", ".5", "1e2", "3*4", "0000001000")}\r")
+  expect lines[1] == "C2 It has to be a whole number from $0 to $999."
+  expect notebook(edit player) == untouched
+}
+
+test "a number may be typed with its own unit's sign, and no other" {
+  expect lines_after("l{each("$25", "\r$25")}\r")[15].starts_with("1 C2 $11 → $25 ")
+  expect lines_after("{to("C8")}25%\r")[15].starts_with("1 C8 10% → 25% ")
+  expect lines_after("l25%\r")[14] == untouched[0]
+}
+
+test "a long text stays inside its cell, and ? still opens the briefing" {
+  expect lines_after("123456789")[4] == "2 Grips …56789_ $11 $99"
+  expect lines_after("12?").has("A good tester knows that:")
+  expect lines_after("12?\r") == lines_after("12")
+}
 
 test "text that isn't a number is refused, though the cell wasn't opened first" {
   var player = Player.new(generate(3))
@@ -114,25 +159,45 @@ test "on an input, each printable key but the sheet's own begins the text" {
   }
 }
 
-// Most texts of random characters would be far from any number.
-type Piece = digit(u8) | dollar | percent | space | cr | lf | ascii(u8) | other(Char)
+// A run of zeros makes a long text that may still be a small number.
+const zeros = "000000"
 
-fn Piece.char(self) -> Char {
+test "an edit is spent just when all that was typed is a new number in range" {
+  set_time_limit(120s)
+  endings: List<Text> = ["", zeros] + "0123456789.,-+*/ eajq½".chars.map(char => "{char}")
+  puzzle = generate(3)
+  for first in 0..3 {
+    for second in endings {
+      for third in endings {
+        var player = Player.new(puzzle)
+        text = "{first}{second}{third}"
+        _ = player.press(to(Input.price.cell) + text)
+        expect_entry(edit player, :price, text)
+      }
+    }
+  }
+}
+
+// Most texts of random characters would be far from any number.
+type Piece = digit(u8) | zeros | dollar | percent | space | cr | lf | ascii(u8) | other(Char)
+
+fn Piece.text(self) -> Text {
   match self {
-    :digit(choice) => Char('0' + choice % 10)
-    :dollar => '$'
-    :percent => '%'
-    :space => ' '
-    :cr => '\r'
-    :lf => '\n'
-    :ascii(choice) => Char(choice % 0x80)
-    :other(char) => char
+    :digit(choice) => "{choice % 10}"
+    :zeros => zeros
+    :dollar => "$"
+    :percent => "%"
+    :space => " "
+    :cr => "\r"
+    :lf => "\n"
+    :ascii(choice) => "{Char(choice % 0x80)}"
+    :other(char) => "{char}"
   }
 }
 
 type Pieces = List<Piece> where it.size <= 4
 
-fn text_of(pieces: [Piece]) -> Text { pieces.map(piece => "{piece.char()}").join("") }
+fn text_of(pieces: [Piece]) -> Text { pieces.map(piece => piece.text()).join("") }
 
 type Action = key(Piece) | paste(Pieces) | backspace(is_ctrl_h: Bool)
 type Actions = List<Action> where it.size <= 5
@@ -146,9 +211,8 @@ test "an edit is spent on just what the whole text reads as, however it was put 
   _ = player.press(to(input.cell) + if opens_first { "\r" } else { "" })
   for action in actions {
     match action {
-      :key(piece) => {
+      :key(piece) => for key in piece.text().chars {
         // These keys are commands, and not text.
-        key = piece.char()
         if key < ' ' or key is '\x7f' | '?' { continue }
         if not is_open and key is 'h' | 'j' | 'k' | 'l' | 'a' | 'q' { continue }
         _ = player.press("{key}")
@@ -158,7 +222,7 @@ test "an edit is spent on just what the whole text reads as, however it was put 
       }
       :paste(pieces) => {
         _ = player.press(paste(text_of(pieces)))
-        last = pieces.find_last_where(piece => piece.char() is not '\r' | '\n') else -1
+        last = pieces.find_last_where(piece => piece.text() is not "\r" | "\n") else -1
         text.add(text_of(pieces[..last + 1]))
         is_open = true
       }

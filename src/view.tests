@@ -72,72 +72,6 @@ test "the notebook keeps earlier edits, and says if nothing moved" {
   expect lines_after("ljj8\rh5\r")[11..13] == ["1 C4 $3 → $8 no total moved", "2 B4 0 → 5 D4 +40"]
 }
 
-test "a number can be corrected or abandoned as it's typed" {
-  expect lines_after("\r12")[4] == "2 Pens 12_ $10 $40"
-  expect lines_after("12\x7f5\r")[11].starts_with("1 B2 4 → 15 ")
-  expect lines_after("12\x1b") == lines_after("")
-  expect lines_after("\r\r") == lines_after("")
-}
-
-test "a refused edit says why, and costs nothing" {
-  (keys, complaint) = each(
-    ("100\r", "B2 It has to be a whole number from 0 to 99."),
-    ("99999999999999999999999\r", "B2 It has to be a whole number from 0 to 99."),
-    ("04\r", "B2 It has that number already."),
-    ("ll5", "D2 Only an input can be edited."),
-    ("jjj\r", "B5 Only an input can be edited."),
-  )
-
-  expect lines_after(keys)[1] == complaint
-  expect lines_after(keys)[10] == "Notebook ●●●● 4 edits left"
-}
-
-test "a price with cents or a negative number doesn't spend an edit on another number" {
-  lines = lines_after("l{each("2.5", "2,5", "-7", ".5", "1e2", "3*4", "0000001000")}\r")
-  expect lines[10] == "Notebook ●●●● 4 edits left"
-  expect lines[1] == "C2 It has to be a whole number from $0 to $999."
-}
-
-test "a number may be typed with its own unit's sign, and no other" {
-  expect lines_after("l{each("$25", "\r$25")}\r")[11].starts_with("1 C2 $10 → $25 ")
-  expect lines_after("ljjjj25%\r")[11].starts_with("1 C6 0% → 25% ")
-  expect lines_after("l25%\r")[10] == "Notebook ●●●● 4 edits left"
-}
-
-test "a long text stays inside its cell, and ? still opens the briefing" {
-  expect lines_after("123456789")[4] == "2 Pens …56789_ $10 $40"
-  expect lines_after("12?").has("A good tester knows that:")
-  expect lines_after("12?\r") == lines_after("12")
-}
-
-// A run of zeros makes a long text that may still be a small number.
-type Stroke = digit(u8) | zeros | symbol(u8)
-
-fn Stroke.keys(self) -> Text {
-  symbols = ".,-+*/ eajq½".char_list()
-  match self {
-    :digit(choice) => "{choice % 10}"
-    :zeros => "000000"
-    :symbol(choice) => "{symbols[Int(choice) % symbols.size]}"
-  }
-}
-
-test "an edit is spent just when all that was typed is a new number in range" (
-  first: u8,
-  second: Stroke?,
-  third: Stroke?,
-) {
-  typed = "{first % 3}{second?.keys() else ""}{third?.keys() else ""}"
-  var player = Player.new(small_puzzle(short_subtotal))
-  _ = player.frame_after("l{typed}\r")  // This is a price of $10.
-  made = player.app.round().experiments.map(experiment => experiment.change.number)
-  if typed.trim().to_int() is some(number) and number <= 999 and number != 10 {
-    expect made == [number]
-  } else {
-    expect made.is_empty()
-  }
-}
-
 test "the edits run out" {
   lines = lines_after("5\r6\r7\r8\r9\r")
   expect lines[1].contains("You have no edits left") and lines[4].starts_with("2 Pens 8▲")
