@@ -1,58 +1,7 @@
-// The real main keeps a record on a simulated machine, where it can be killed and run twice.
-import sim
-import extra/tui
-import server/scenarios {
-  HostProcess, becomes_true, main_host, read_file, read_file_bytes, remove_file, run_command,
-  start_command, wait,
-}
-import ./formula { address }
+// A trainee's story: rounds, the report, the logbook and practice, from one game to the next.
+import server/scenarios { HostProcess, main_host, read_file, run_command }
+import ./machine { accuse, enter, press, rounds, screen, shows, start, start_with, stop }
 import ./main
-import ./player { keys_to, keys_to_accuse, lines_of }
-import ./suspects { Answer, Fault }
-
-fn screen(game: HostProcess) -> List<Text> {
-  var pane = tui.Pane.new(80, 24, 0)
-  _ = pane.push(game.terminal_output().bytes)
-  lines_of(pane.frame(0))
-}
-
-fn shows(game: HostProcess, text: Str) -> Bool { screen(game).join("\n").contains(text) }
-
-fn press(game: HostProcess, keys: Str) {
-  game.type_text(keys)
-  wait(1s)
-}
-
-// Starts a game on the record, and goes past the briefing.
-fn start(first_case: Str = "") -> HostProcess { start_with("--record ada {first_case}") }
-
-fn start_with(arguments: Str) -> HostProcess {
-  game = start_command(arguments, has_terminal: true)
-  expect becomes_true(5s, () => shows(game, "A good tester"))
-  press(game, "\r")
-  game
-}
-
-fn stop(game: HostProcess) {
-  game.type_text("q")
-  expect game.wait_for_exit(5s) == 0
-}
-
-fn enter(game: HostProcess, name: Str, number: Int) {
-  press(game, "{keys_to(address(name))}{number}\r")
-}
-
-fn accuse(game: HostProcess, name: Str, fault: Fault) {
-  press(game, keys_to_accuse(Answer { at: address(name), fault }))
-}
-
-// The report's lines, after its heading.
-fn rounds() -> List<Text> {
-  report = run_command("--report ada")
-  lines = report.stdout.lines().map(line => "{line}")
-  expect report.exit_code == 0 and lines[0] == "case,sheet,result,edits,allowed,exposed,sure,fault"
-  copy lines[1..]
-}
 
 // What's at the end of a row of the sheet, without its arrow.
 fn total_in_row(game: HostProcess, row: Int) -> Text {
@@ -301,194 +250,5 @@ test "with a record, p tries a case again and saves none of it" with scenarios {
     next = start()
     expect shows(next, "Case 6") and shows(next, "6 edits left") and not shows(next, "Practice")
     stop(next)
-  })
-}
-
-// The report before and after each of the moves that `make_move` makes in case 3.
-const progress: List<List<Text>> = [
-  [],
-  ["3,order form,unfinished,1,8,,,"],
-  ["3,order form,unfinished,2,8,,,"],
-  ["3,order form,wrong cell,2,8,2,,wrong row"],
-]
-
-fn moves_reported() -> Size {
-  progress.find(rounds()) else panic("the report is {rounds()}")
-}
-
-// Makes the move that follows this many, and returns whether its result was shown.
-fn make_move(game: HostProcess, made: Size) -> Bool {
-  (name, keys, sign) = match made {
-    0 => ("C4", "20\r", "7 edits left")
-    1 => ("B2", "14\r", "6 edits left")
-    else => ("D7", "a\r", "The culprit got away")
-  }
-
-  game.type_text("{keys_to(address(name))}{keys}")
-  wait(10s)
-  shows(game, sign)
-}
-
-test "whatever fails, the record has every move that was seen, and at most one more"
-    with scenarios {
-  set_time_limit(120s)
-  scenarios.run(main.main, autostart: false, () => {
-    game = start("3")
-    var seen = 0
-    simulate(() => while seen < 3 and make_move(game, seen) { seen += 1 })
-    game.signal(:kill)
-
-    // The move that was being saved may have been kept.
-    has_lost_sync = main_host().edit_disk((edit disk) => disk.has_lost_writes())
-    reported = moves_reported()
-    expect seen <= reported <= seen + 1
-
-    // A report can't write, so it can't make up for a sync that failed. The next game does.
-    next = start("3")
-    kept = moves_reported()
-    expect kept == reported or (has_lost_sync and kept == seen)
-    expect shows(next, if kept < 3 { "{8 - kept} edits left" } else { "Practice" })
-    scenarios.power_loss()
-    expect moves_reported() == kept
-
-    last = start("3")
-    for made in kept..3 { expect make_move(last, made) }
-    scenarios.power_loss()
-    expect rounds() == progress[3]
-  })
-}
-
-test "of two games that begin a record together, one plays and a report never fails"
-    with scenarios {
-  set_time_limit(120s)
-  scenarios.run(main.main, autostart: false, () => simulate(only: [], () => {
-    games = [0, 1].map(_ => start_command("--record ada 3", has_terminal: true))
-    expect becomes_true(1m, () => games.any(game => game.exit_code() == 1))
-    game = games.first_where(each => each.exit_code() is none) else panic("neither plays")
-    expect becomes_true(1m, () => shows(game, "A good tester"))
-
-    game.type_text("\r{keys_to(address("C4"))}20\r")
-    expect progress[..2].has(rounds())
-    expect becomes_true(1m, () => shows(game, "7 edits left")) and rounds() == progress[1]
-  }))
-}
-
-// The bytes of a record in which case 4 was finished.
-fn record_of_bo() -> List<u8> {
-  game = start_with("--record bo 4")
-  enter(game, "D3", 10)
-  accuse(game, "E3", :short_range)
-  stop(game)
-  bytes_of("bo")
-}
-
-fn bytes_of(name: Str) -> List<u8> { read_file_bytes(name) else panic("{name} is missing") }
-
-fn change_in_place(contents: [u8]) {
-  main_host().edit_disk((edit disk) => disk.files["ada"] = copy contents)
-}
-
-test "nothing is saved to a record that's added to during its game, until it's cut back"
-    with scenarios {
-  scenarios.run(main.main, autostart: false, () => {
-    bo = record_of_bo()
-    game = start("3")
-    enter(game, "B2", 14)
-    before = bytes_of("ada")
-    change_in_place(before + bo)
-
-    enter(game, "B2", 15)
-    expect screen(game)[1] == "B2 Couldn't save the edit: it has changed since it was read."
-    expect screen(game)[4].contains(" 14▲ ") and shows(game, "7 edits left")
-    accuse(game, "D2", :wrong_row)
-    expect screen(game)[1] == "D2 Couldn't save the accusation: it has changed since it was read."
-    expect shows(game, "7 edits left") and bytes_of("ada") == before + bo
-
-    change_in_place(before)
-    enter(game, "B2", 15)
-    expect shows(game, "B2 14 → 15") and rounds() == ["3,order form,unfinished,2,8,,,"]
-  })
-}
-
-const note = "Ada did well today.\n"
-
-// Adds the note to the record just before each file operation of a save in turn, and lists those at
-// which it was erased.
-fn moments_of_loss(failing_changes: [Int]) -> List<Int> {
-  var lost = List<Int>()
-  for operation in 1..100 {
-    remove_file("ada")
-    game = start("3")
-    main_host().edit_disk((edit disk) => disk.failing_changes = copy failing_changes)
-    (_, added) = sim.pause_at_file_operation(
-      operation,
-      1m,
-      () => enter(game, "B2", 14),
-      _ => change_in_place(concat([bytes_of("ada"), note])),
-    )
-
-    game.signal(:kill)
-
-    // A refused save has some left.
-    main_host().edit_disk((edit disk) => disk.failing_changes = [])
-    if added is none { return lost }
-    if not bytes_of("ada").contains(note) { lost.push(operation) }
-  }
-
-  panic("the save never ended")
-}
-
-test "what's added during a save is kept, but for the instant of the game's own write"
-    with scenarios {
-  set_time_limit(120s)
-  scenarios.run(main.main, autostart: false, () => {
-    lost = moments_of_loss([])
-
-    // These are the two calls that follow the game's last look: one cuts the file, and one writes.
-    expect lost == [lost[0], lost[0] + 1]
-
-    // If the line's sync fails, one more call cuts the line off again.
-    lost_in_failure = moments_of_loss([4])
-    expect lost_in_failure.size == 3 and lost_in_failure[..2] == lost
-  })
-}
-
-// Begins a record with one edit, and kills its game before this file operation of a second one.
-// Returns false if that save has fewer operations.
-fn is_killed_during_a_save(operation: Int) -> Bool {
-  remove_file("ada")
-  game = start("3")
-  enter(game, "B2", 14)
-  (_, killed) =
-    sim.pause_at_file_operation(operation, 1m, () => enter(game, "B2", 15), _ => game.signal(:kill))
-
-  game.signal(:kill)
-  killed is not none
-}
-
-test "a record that's added to after a kill is damaged, and opens without the addition"
-    with scenarios {
-  set_time_limit(120s)
-  scenarios.run(main.main, autostart: false, () => {
-    bo = record_of_bo()
-    var operation = 1, outcomes = Set<List<Text>>()
-    while is_killed_during_a_save(operation) {
-      left = bytes_of("ada")
-      change_in_place(left + bo)
-      for command in ["--report ada", "--record ada"] {
-        refusal = run_command(command, has_terminal: command == "--record ada")
-        expect refusal.exit_code == 1 and refusal.stderr.contains("ada is damaged")
-        expect bytes_of("ada") == left + bo
-      }
-
-      change_in_place(left)
-      reported = rounds()
-      stop(start())
-      expect rounds() == reported
-      outcomes.add(reported)
-      operation += 1
-    }
-
-    expect outcomes == Set.of(progress[1..=2])
   })
 }
