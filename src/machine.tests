@@ -4,6 +4,7 @@ import extra/tui
 import server/scenarios { HostProcess, becomes_true, run_command, start_command, wait }
 import ./formula { address }
 import ./player { keys_to, keys_to_accuse, lines_of }
+import ./puzzle { CaseNumber }
 import ./suspects { Answer, Fault }
 
 pub fn screen(game: HostProcess) -> List<Text> {
@@ -48,4 +49,44 @@ pub fn rounds() -> List<Text> {
   lines = report.stdout.lines().map(line => "{line}")
   expect report.exit_code == 0 and lines[0] == "case,sheet,result,edits,allowed,exposed,sure,fault"
   copy lines[1..]
+}
+
+// What's at the end of a row of the sheet, without its arrow.
+pub fn total_in_row(game: HostProcess, row: Int) -> Text {
+  screen(game)[row + 2].cut_last(' ').1.map(last => "{last.trim_suffix("▲")}") else ""
+}
+
+// A round's edits, and its accusation if it's finished.
+pub data Script { case_number: CaseNumber, edits: List<(Text, Int)>, accusation: (Text, Fault)? }
+
+pub const closed_3 = Script {
+  case_number: 3,
+  edits: [("C4", 20), ("B2", 14), ("C2", 21), ("B6", 5)],
+  accusation: ("D2", :wrong_row),
+}
+
+pub const lucky_4 = Script { case_number: 4, edits: [("D3", 10)], accusation: ("E3", :short_range) }
+
+pub const lost_5 = Script {
+  case_number: 5,
+  edits: [("B7", 45), ("C8", 35), ("D9", 110)],
+  accusation: ("D4", :wrong_sign),
+}
+
+pub const begun_6 = Script { case_number: 6, edits: [("C5", 20)], accusation: none }
+
+// Plays the round in a game that has just opened its case.
+pub fn play(game: HostProcess, script: Script) {
+  expect screen(game)[0].starts_with("Case {script.case_number} ")
+  for (name, number) in script.edits { enter(game, name, number) }
+  if script.accusation is some((name, fault)) { accuse(game, name, fault) }
+}
+
+// Begins a record with these rounds, each played in a game of its own.
+pub fn write_record(scripts: [Script], name: Str = "ada") {
+  for script in scripts {
+    game = start_with("--record {name} {script.case_number}")
+    play(game, script)
+    stop(game)
+  }
 }

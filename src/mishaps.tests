@@ -6,9 +6,64 @@ import server/scenarios {
   wait,
 }
 import ./formula { address }
-import ./machine { accuse, enter, rounds, screen, shows, start, start_with, stop }
+import ./machine {
+  accuse, begun_6, closed_3, enter, lost_5, lucky_4, play, press, rounds, screen, shows, start,
+  stop, total_in_row, write_record,
+}
 import ./main
 import ./player { keys_to }
+
+test "a killed game's round is resumed, and ends as if there had been no kill" with scenarios {
+  scenarios.run(main.main, autostart: false, () => {
+    killed = start("3")
+    expect rounds().is_empty()
+    enter(killed, "C4", 20)
+    enter(killed, "B2", 14)
+    killed.signal(:kill)
+    expect rounds() == ["3,order form,unfinished,2,8,,,"]
+
+    game = start()
+    expect shows(game, "Case 3") and shows(game, "6 edits left")
+    expect shows(game, "→ $20 D4") and shows(game, "2 B2 9 → 14")
+    expect [2, 4, 11].map(row => total_in_row(game, row)) == ["$99", "$240", "$413"]
+
+    enter(game, "C2", 21)
+    enter(game, "B6", 5)
+    accuse(game, "D2", :wrong_row)
+    press(game, "l")
+    expect shows(game, "Case closed")
+    expect shows(game, "Edit 2 exposed the fault. Edit 3 made it sure.")
+    expect shows(game, "D2 showed $99 and should have shown $154")
+    expect rounds() == ["3,order form,closed,4,8,2,3,wrong row"]
+    stop(game)
+  })
+}
+
+test "a second game is kept out, and a move that can't be saved costs nothing" with scenarios {
+  scenarios.run(main.main, autostart: false, () => {
+    write_record([closed_3, lucky_4, lost_5])
+    game = start()
+    play(game, begun_6)
+    saved = bytes_of("ada")
+    second = run_command("--record ada", has_terminal: true)
+    expect second.exit_code == 1 and second.stderr.contains("in use") and bytes_of("ada") == saved
+
+    before = screen(game)
+    main_host().edit_disk((edit disk) => disk.denied = ["ada"])
+    enter(game, "B2", 5)
+    expect screen(game)[1] == "B2 Couldn't save the edit: access is denied."
+    expect screen(game)[2..] == before[2..] and shows(game, "6 edits left")
+    accuse(game, "D2", :wrong_row)
+    expect screen(game)[1] == "D2 Couldn't save the accusation: access is denied."
+    expect screen(game)[2..] == before[2..] and shows(game, "Solved 2 of 3")
+
+    main_host().edit_disk((edit disk) => disk.denied = [])
+    enter(game, "B2", 5)
+    expect total_in_row(game, 2) == "$25" and shows(game, "5 edits left")
+    expect rounds()[3..] == ["6,order form,unfinished,2,7,,,"]
+    stop(game)
+  })
+}
 
 // The report before and after each of the moves that `make_move` makes in case 3.
 const progress: List<List<Text>> = [
@@ -81,10 +136,7 @@ test "of two games that begin a record together, one plays and a report never fa
 
 // The bytes of a record in which case 4 was finished.
 fn record_of_bo() -> List<u8> {
-  game = start_with("--record bo 4")
-  enter(game, "D3", 10)
-  accuse(game, "E3", :short_range)
-  stop(game)
+  write_record([lucky_4], "bo")
   bytes_of("bo")
 }
 
