@@ -1,5 +1,6 @@
 // Rules 10 and 14: what's left of a record after kills, power cuts, disk failures, a second game
 // and another program's additions.
+import io
 import sim
 import server/scenarios {
   HostProcess, becomes_true, main_host, read_file_bytes, remove_file, run_command, start_command,
@@ -165,6 +166,56 @@ test "nothing is saved to a record that's added to during its game, until it's c
     change_in_place(before)
     enter(game, "B2", 15)
     expect shows(game, "B2 14 → 15") and rounds() == ["3,order form,unfinished,2,8,,,"]
+  })
+}
+
+test "practice goes on though the record has been added to" with scenarios {
+  scenarios.run(main.main, autostart: false, () => {
+    game = start("4")
+    play(game, lucky_4)
+    added_to = concat([bytes_of("ada"), "hello\n"])
+    change_in_place(added_to)
+
+    press(game, "p")
+    enter(game, "B2", 50)
+    expect shows(game, "→ $50") and shows(game, "7 edits left")
+    accuse(game, "E3", :short_range)
+    expect shows(game, "[Formulas]") and shows(game, "Solved 1 of 1")
+
+    press(game, "n")
+    enter(game, "B7", 45)
+    expect screen(game)[1] == "B7 Couldn't save the edit: it has changed since it was read."
+    expect shows(game, "Case 5") and shows(game, "3 edits left") and bytes_of("ada") == added_to
+  })
+}
+
+fn rename(from: Path, to: Path) {
+  main_host().run_function(() => io.rename(from, to) catch e { panic("{e}") })
+}
+
+test "a record can come back during its game, but not as a copy" with scenarios {
+  scenarios.run(main.main, autostart: false, () => {
+    game = start("3")
+    enter(game, "B2", 14)
+    rename("ada", "away")
+    enter(game, "B2", 15)
+    expect screen(game)[1] == "B2 Couldn't save the edit: no such file or folder."
+    expect shows(game, "7 edits left") and read_file_bytes("ada") is none
+
+    rename("away", "ada")
+    enter(game, "B2", 15)
+    expect shows(game, "6 edits left")
+
+    main_host().write_file("twin", bytes_of("ada"))
+    rename("twin", "ada")
+    enter(game, "B2", 16)
+    expect screen(game)[1] == "B2 Couldn't save the edit: it has changed since it was read."
+    expect shows(game, "6 edits left")
+    stop(game)
+
+    next = start()
+    enter(next, "B2", 16)
+    expect rounds() == ["3,order form,unfinished,3,8,,,"]
   })
 }
 

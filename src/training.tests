@@ -89,6 +89,49 @@ test "the logbook shows an earlier game's review, and goes back to the round" wi
   })
 }
 
+test "each review keeps its own page" with scenarios {
+  scenarios.run(main.main, autostart: false, () => {
+    game = start("4")
+    play(game, lucky_4)
+    press(game, "n")
+    accuse(game, "D4", :wrong_row)
+    press(game, "l")
+    own_review = screen(game)
+    expect shows(game, "Case 5") and shows(game, "[Your experiments]")
+    expect shows(game, "Solved 2 of 2")
+
+    press(game, "r\r")
+    expect shows(game, "Case 4") and shows(game, "[Formulas]")
+    press(game, "ll")
+    turned = screen(game)
+    press(game, "?")
+    expect shows(game, "A good tester")
+    press(game, "\r")
+    expect shows(game, "[A sure way]") and screen(game) == turned
+
+    press(game, "\x1b")
+    press(game, "\r")
+    expect shows(game, "Case 4") and shows(game, "[Formulas]")
+    press(game, "\x1b")
+    press(game, "\x1b")
+    expect screen(game) == own_review
+    stop(game)
+  })
+}
+
+test "after the highest case, a new start goes round to case 0" with scenarios {
+  scenarios.run(main.main, autostart: false, () => {
+    first = start("4294967295")
+    accuse(first, "D2", :pasted_constant)
+    stop(first)
+
+    game = start()
+    expect shows(game, "Case 0 ") and not shows(game, "Practice") and shows(game, "Solved 0 of 1")
+    expect rounds().size == 1
+    stop(game)
+  })
+}
+
 fn is_fresh_practice(game: HostProcess, number: Int, edits: Int) -> Bool {
   lines = screen(game)
   notebook = lines.find("Notebook {"●".repeat(edits)} {edits} edits left") else return false
@@ -189,5 +232,23 @@ test "practice from the logbook leaves an unfinished round as it was" with scena
     next = start()
     expect shows(next, "Case 6") and shows(next, "6 edits left") and not shows(next, "Practice")
     stop(next)
+  })
+}
+
+test "an old review isn't practice, even when it's opened from practice" with scenarios {
+  scenarios.run(main.main, autostart: false, () => {
+    game = start("4")
+    play(game, lucky_4)
+    press(game, "p")
+    enter(game, "B2", 50)
+    practice = screen(game)
+    expect shows(game, "Practice") and shows(game, "7 edits left")
+
+    press(game, "r\r")
+    expect shows(game, "Right, with some luck!") and not shows(game, "Practice")
+    press(game, "\x1b")
+    press(game, "\x1b")
+    expect screen(game) == practice and rounds() == ["4,quarterly budget,lucky,1,8,1,,short range"]
+    stop(game)
   })
 }

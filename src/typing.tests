@@ -108,6 +108,20 @@ test "Backspace erases, whichever byte the terminal sends for it" {
   expect made[0].ends_with(" 7 edits left") and made[1].starts_with("1 C2 $11 → $14 ")
 }
 
+test "on a total, only a key that could begin a number is refused" {
+  on_total = lines_after(to("D2"))
+  expect lines_after(to("D2") + each("x", "$", "=")) == on_total
+  expect lines_after(to("D2") + each("-", ".", ","))[1] == "D2 Only an input can be edited."
+}
+
+test "Backspace erases a whole character, and blanks around a pasted number are ignored" {
+  var player = Player.new(generate(3))
+  expect player.press("1é\x7f5\r")[15].starts_with("1 B2 9 → 15 ")
+  expect player.press("l{paste(" $20\t\n")}\r")[4] == "2 Grips 15 $20▲ $180▲"
+  made = notebook(edit player)
+  expect made[0].ends_with(" 6 edits left") and made[2].starts_with("2 C2 $11 → $20 ")
+}
+
 test "a control character does nothing as a key, and is no part of a number in a paste" {
   control = each("\x01", "\u{80}", "\u{9b}")
   var player = Player.new(generate(3))
