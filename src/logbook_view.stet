@@ -1,17 +1,21 @@
 // The record's rounds, below a count of how the trainee did with each fault.
 import extra/term_ui as ui
-import ./app { Logbook }
 import ./arrows
 import ./facts
 import ./look
+import ./puzzle { CaseNumber }
 import ./record { Entry, Record }
 import ./suspects { Fault }
 
-// What the player asks to do with the selected round.
-pub type Request = choose | practice
+pub data Selection {
+  position: Size = 0,
+  complaint: Text? = none,  // Why its round wasn't opened.
+}
 
-pub fn show(record: Record, edit logbook: Logbook) -> Request? {
-  ui.label(" {logbook.complaint else ""}", style: look.bad)
+pub type Request = choose(CaseNumber) | practice(CaseNumber) | close
+
+pub fn show(record: Record, edit selection: Selection) -> Request? {
+  ui.label(" {selection.complaint else ""}", style: look.bad)
   ui.label(tally_row("planted fault", "finished", "won", "without luck"), style: look.strong)
   for fault in Fault.all {
     tally = record.tally(fault)
@@ -28,8 +32,8 @@ pub fn show(record: Record, edit logbook: Logbook) -> Request? {
     ui.label(" No rounds yet. One begins with an edit or an accusation.", style: look.muted)
   }
 
-  var selected = ui.list("rounds", count, logbook.selected, i => {
-    pointer = if i == logbook.selected { ">" } else { " " }
+  var selected = ui.list("rounds", count, selection.position, i => {
+    pointer = if i == selection.position { ">" } else { " " }
     ui.label("{pointer}{round_row(record.entries[i])}")
   })
 
@@ -42,11 +46,19 @@ pub fn show(record: Record, edit logbook: Logbook) -> Request? {
   ])
   if selected > 0 and arrows.is_pressed(:up) { selected -= 1 }
   if selected + 1 < count and arrows.is_pressed(:down) { selected += 1 }
-  if selected != logbook.selected { logbook = Logbook { selected } }
+  if selected != selection.position { selection = Selection { position: selected } }
   if ui.is_pressed(:char('q')) { ui.quit() }
+  if ui.is_pressed(:escape) { return :close }
   if count == 0 { return none }
-  if ui.is_pressed(:enter) { return :choose }
-  if ui.is_pressed(:char('p')) { :practice } else { none }
+
+  number = record.entries[selected].case_number
+  if ui.is_pressed(:enter) { return :choose(number) }
+  if ui.is_pressed(:char('p')) {
+    if record.is_finished(number) { return :practice(number) }
+    selection.complaint = "Finish case {number} before you practice it. Enter resumes it."
+  }
+
+  none
 }
 
 fn tally_row(fault: Str, finished: Str, won: Str, without_luck: Str) -> Text {

@@ -1,8 +1,7 @@
 // Plays the game as a person does, with only the keys and a screen, which is usually 80 by 24.
 import extra/term_ui as ui
 import extra/tui { Frame }
-import ./app { App }
-import ./desk { Desk }
+import ./app { App, Visit }
 import ./formula { Address }
 import ./puzzle { CaseNumber, Puzzle }
 import ./record_file { RecordFile }
@@ -19,7 +18,7 @@ pub fn Player.at_briefing(case_number: CaseNumber, size: (Int, Int) = (80, 24)) 
 }
 
 pub fn Player.new(take puzzle: Puzzle, size: (Int, Int) = (80, 24)) -> Player {
-  app = App { case_number: 1, is_briefing: false, phase: :playing(Desk.new(Round.new(puzzle))) }
+  app = App { visit: Visit.new(1, Round.new(puzzle)), is_briefing: false }
   Player { app, session: ui.Session.new(size) }
 }
 

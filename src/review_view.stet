@@ -1,7 +1,6 @@
 // The screen that follows an accusation.
 import extra/term_ui as ui
 import extra/tui { Run, Style }
-import ./app { Page }
 import ./arrows { Direction }
 import ./formula { Address }
 import ./grid { Cell }
@@ -11,11 +10,17 @@ import ./report
 import ./review { Review, findings_of }
 import ./round { played_by_the_book }
 
-// The round that the player asks for after this one.
-pub type Request = next_case | practice
+pub table Page | title: Str {
+  formulas     | "Formulas"
+  experiments  | "Your experiments"
+  solution     | "A sure way"
+}
 
-// `more_hints` are for the caller's own keys.
-pub fn show(review: Review, edit page: Page, more_hints: [(Str, Str)]) -> Request? {
+// Where the player asks to go from here.
+pub type Request = next_case | practice | logbook
+
+// A revisit was opened from the logbook, so Esc goes back there too.
+pub fn show(review: Review, edit page: Page, has_logbook: Bool, is_revisit: Bool) -> Request? {
   look.line(headline(review))
   look.line(the_truth(review.round.puzzle))
   ui.label("")
@@ -27,9 +32,11 @@ pub fn show(review: Review, edit page: Page, more_hints: [(Str, Str)]) -> Reques
     :solution => show_solution(review.round.puzzle)
   }
 
+  logbook_key = if is_revisit { "Esc" } else { "r" }
+  logbook_hint: List<(Str, Str)> = if has_logbook { [(logbook_key, "logbook")] } else { [] }
   look.key_hints(
     [("←→", "turn the page"), ("↑↓", "scroll"), ("n", "next case"), ("p", "practice")]
-      + more_hints
+      + logbook_hint
       + [("q", "quit")]
   )
   for direction in [Direction.left, Direction.right] {
@@ -39,6 +46,8 @@ pub fn show(review: Review, edit page: Page, more_hints: [(Str, Str)]) -> Reques
   }
 
   if ui.is_pressed(:char('q')) { ui.quit() }
+  if has_logbook and ui.is_pressed(:char('r')) { return :logbook }
+  if is_revisit and ui.is_pressed(:escape) { return :logbook }
   if ui.is_pressed(:char('n')) { return :next_case }
   if ui.is_pressed(:char('p')) { :practice } else { none }
 }
