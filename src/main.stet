@@ -7,7 +7,8 @@ import extra/term_ui as ui
 import ./app { App }
 import ./facts
 import ./puzzle { CaseNumber }
-import ./record_file { Problem }
+import ./record_file
+import ./record_format { Problem }
 import ./view
 
 // A detective game: change a spreadsheet's inputs to find its one bad formula.

@@ -1,4 +1,5 @@
 import file_details
+import json
 import system { FakeDisk }
 import ./helpers { accusing, editing, record_of, set }
 import ./formula { Address, max_columns, max_rows }
@@ -7,6 +8,8 @@ import ./record { Outcome }
 import ./suspects { Answer }
 
 with Fs, Disk, FileInfo, FileControl = FakeDisk.new()
+
+const title = "Find the Bad Formula training record, version 1: "
 
 // Enough steps to fill several sectors.
 fn some_steps() -> List<Step> {
@@ -125,7 +128,7 @@ test "nothing is saved to a file that was replaced or changed during the game" {
   if each(true, false) {
     io.save("record", whole)
   } else {
-    io.open_to_write("record").write_at(each(0, header_size), "hello")
+    io.open_to_write("record").write_at(each(0, header(Seal {}, :rest).size), "hello")
   }
 
   before = copy Fs.files["record"]
@@ -233,7 +236,7 @@ fn expect_recovery(leftover: [u8]) {
 
 // Generated bytes may hold a record's title, which no save leaves.
 fn expect_recovery_unless_titled(leftover: [u8]) {
-  if leftover.contains("Find the Bad Formula training record, version 1: ") {
+  if leftover.contains(title) {
     expect_refusal(interrupted(leftover), :damaged)
   } else {
     expect_recovery(leftover)
