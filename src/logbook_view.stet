@@ -1,7 +1,7 @@
 // The record's rounds, below a count of how the trainee did with each fault.
 import extra/term_ui as ui
 import ./arrows
-import ./facts
+import ./facts { Facts }
 import ./look
 import ./puzzle { CaseNumber }
 import ./record { Entry, Record }
@@ -66,8 +66,16 @@ fn tally_row(fault: Str, finished: Str, won: Str, without_luck: Str) -> Text {
 }
 
 fn round_row(entry: Entry) -> Text {
-  [number, sheet, result_name, edits, allowed, exposed, sure, fault] = facts.of(entry)
-  columns([number, sheet, result_name, "{edits} of {allowed}", exposed, sure, fault])
+  facts = Facts.of(entry)
+  columns([
+    facts.case_number,
+    facts.sheet,
+    facts.result_name,
+    "{facts.edits} of {facts.allowed}",
+    facts.exposed,
+    facts.sure,
+    facts.fault,
+  ])
 }
 
 // With the pointer and the scroll bar, the longest facts just fit in 80 columns.

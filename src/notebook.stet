@@ -1,4 +1,4 @@
-// The record of the player's edits that's shown below the sheet.
+// The list of the player's edits that's shown below the sheet.
 import extra/term_ui as ui
 import extra/tui { Run }
 import ./look { run }

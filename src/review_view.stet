@@ -6,9 +6,8 @@ import ./formula { Address }
 import ./grid { Cell }
 import ./look { run }
 import ./puzzle { Puzzle }
-import ./report
-import ./review { Review, findings_of }
-import ./round { played_by_the_book }
+import ./review { Review }
+import ./review_pages
 
 pub table Page | title: Str {
   formulas     | "Formulas"
@@ -68,18 +67,13 @@ fn scroll(page: Page, lines: [List<Run>]) {
 }
 
 fn show_experiments(review: Review) {
-  ui.label(report.summary(review))
-  (exposed, sure) = (review.exposed_at(), review.sure_at())
-  scroll(
-    :experiments,
-    report.lines(review.round, review.findings, review.accusation, exposed, sure),
-  )
+  ui.label(review_pages.summary(review))
+  scroll(:experiments, review_pages.experiments(review))
 }
 
 fn show_solution(puzzle: Puzzle) {
-  round = played_by_the_book(puzzle)
   ui.label(" These edits find the fault, whichever suspect it is.", style: look.muted)
-  scroll(:solution, report.lines(round, findings_of(round)))
+  scroll(:solution, review_pages.solution(puzzle))
 }
 
 fn headline(review: Review) -> List<Run> {

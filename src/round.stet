@@ -103,7 +103,7 @@ pub fn Round.make_edit(edit self, change: Edit) {
       and (old self).inputs().get(change.at) != change.number)
   claim if fails { identical(self, old self) }
 
-  // An edit changes one input, and leaves the record of earlier ones alone.
+  // An edit changes one input, and leaves the earlier experiments alone.
   claim if succeeds {
     @experiments.size == old @experiments.size + 1
       and @experiments[..@experiments.size - 1] == old @experiments

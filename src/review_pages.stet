@@ -1,9 +1,10 @@
-// Lists the suspects that each experiment ruled out, and those that were left.
+// Writes the review's pages of edits: the suspects that each ruled out, and those that were left.
 import extra/tui { Run }
 import ./look { run }
 import ./notebook { describe_edit }
-import ./review { Finding, Review, way_to_test }
-import ./round { Round }
+import ./puzzle { Puzzle }
+import ./review { Finding, Review, findings_of, way_to_test }
+import ./round { Round, played_by_the_book }
 import ./sheet { Unit }
 import ./suspects { Answer, Suspect }
 
@@ -16,38 +17,50 @@ fn name_edit(number: Size?) -> Text {
   if number is some(edits) { "Edit {edits}" } else { "No edit" }
 }
 
-// `accusation` is marked wherever it comes up, and so are the edits numbered `exposed` and `sure`.
-pub fn lines(
-  round: Round,
-  findings: [Finding],
-  accusation: Answer? = none,
-  exposed: Size? = none,
-  sure: Size? = none,
-) -> List<List<Run>> {
-  var report = List<List<Run>>(), standing = findings.size
+// What's pointed out among the player's own edits: their accusation wherever it comes up, and the
+// edits with these numbers.
+data Marks { accusation: Answer, exposed: Size?, sure: Size? }
+
+pub fn experiments(review: Review) -> List<List<Run>> {
+  marks = Marks {
+    accusation: review.accusation,
+    exposed: review.exposed_at(),
+    sure: review.sure_at(),
+  }
+
+  list_edits(review.round, review.findings, marks)
+}
+
+pub fn solution(puzzle: Puzzle) -> List<List<Run>> {
+  round = played_by_the_book(puzzle)
+  list_edits(round, findings_of(round), none)
+}
+
+fn list_edits(round: Round, findings: [Finding], marks: Marks?) -> List<List<Run>> {
+  var lines = List<List<Run>>(), standing = findings.size
   for i in 0..round.experiments.size {
     cleared = findings.filter(finding => finding.alibi?.experiment == i)
-    report.push([
+    lines.push([
       run(" Edit {i + 1}: ", look.strong),
       run(describe_edit(round, i), look.editable),
       run("  ruled out {cleared.size} of {standing.with_noun("suspect", "suspects")}", look.strong),
     ])
 
-    if exposed == i + 1 { report.push([run(exposure(round, i), look.moved)]) }
-    if sure == i + 1 {
-      report.push([run("   This made it sure: one answer was left.", look.good)])
+    if marks?.exposed == i + 1 { lines.push([run(exposure(round, i), look.moved)]) }
+    if marks?.sure == i + 1 {
+      lines.push([run("   This made it sure: one answer was left.", look.good)])
     }
 
-    report.append(cleared.map(finding => describe(round, finding, accusation)))
+    lines.append(cleared.map(finding => describe(round, finding, marks?.accusation)))
     standing -= cleared.size
   }
 
   remaining = findings.filter(finding => finding.alibi is none)
-  report.push([
+  lines.push([
     run(" Still standing: {remaining.size.with_noun("suspect", "suspects")}", look.strong),
   ])
-  report.append(remaining.map(finding => describe(round, finding, accusation)))
-  report
+  lines.append(remaining.map(finding => describe(round, finding, marks?.accusation)))
+  lines
 }
 
 fn exposure(round: Round, i: Size) -> Text {
