@@ -20,3 +20,7 @@ pub fn is_pressed(direction: Direction) -> Bool {
   [arrow, letter] = keys_for(direction)
   ui.is_pressed(arrow) or ui.is_pressed(letter)
 }
+
+pub fn direction_of(key: Key) -> Direction? {
+  Direction.all.first_where(direction => keys_for(direction).has(key))
+}

@@ -3,6 +3,9 @@ import extra/term_ui as ui
 import ./look { run }
 import ./suspects { Fault }
 
+// This key opens the briefing from any screen, and closes it again.
+pub const key = '?'
+
 // Returns true when the player is ready to go on.
 pub fn show() -> Bool {
   ui.column(height: :fill, gap: 1, padding: (2, 1), () => {
@@ -40,5 +43,5 @@ pub fn show() -> Bool {
 
   look.key_hints([("Enter", "go to the sheet"), ("q", "quit")])
   if ui.is_pressed(:char('q')) { ui.quit() }
-  ui.is_pressed(:enter) or ui.is_pressed(:escape) or ui.is_pressed(:char('?'))
+  ui.is_pressed(:enter) or ui.is_pressed(:escape) or ui.is_pressed(:char(key))
 }

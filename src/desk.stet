@@ -109,7 +109,7 @@ pub fn Desk.enter_number(edit self) {
   if typed.is_empty() { return @cancel() }
   number = @number_typed() else return @refuse(:not_permitted)
   @round.make_edit(Edit { at: @cursor, number }) catch reason { return @refuse(reason) }
-  @cancel()
+  (@task, @complaint) = (:browsing, none)
 }
 
 fn Desk.number_typed(self) -> Int? {

@@ -1,7 +1,8 @@
 // The screen on which a round is played.
 import extra/term_ui as ui
-import extra/tui { Run, Style }
+import extra/tui { Key, Run, Style }
 import ./arrows { Direction }
+import ./cell_text
 import ./desk { Desk }
 import ./formula { Address }
 import ./grid { Cell }
@@ -12,12 +13,6 @@ import ./suspects { Answer, Fault }
 // With room to spare, a column doesn't change its width at every edit.
 const narrowest_column = 9
 
-// A cell shows only the end of what's typed, if it's longer than this.
-const typing_width = 6
-
-// A cell that's copied from a spreadsheet ends with one of these, or both.
-const line_breaks = ascii_set("\r\n")
-
 // What the player asks for that the desk can't do by itself, since it involves the record.
 pub type Request = enter_number | accuse(Answer) | logbook
 
@@ -27,8 +22,21 @@ pub fn show(edit desk: Desk, has_logbook: Bool) -> Request? {
   notebook.show(desk.round)
   match desk.task {
     :browsing => browse(edit desk, has_logbook)
-    :typing(_) => type_number(edit desk)
+    :typing(_) => if cell_text.type_in(edit desk) { :enter_number } else { none }
     :accusing(fault) => name_the_fault(edit desk, fault)
+  }
+}
+
+// The sheet's own keys, which never begin a cell's text.
+type Command = move(Direction) | open_cell | accuse | logbook | quit
+
+fn command_for(key: Key, has_logbook: Bool) -> Command? {
+  match key {
+    :enter => :open_cell
+    :char('a') => :accuse
+    :char('r') if has_logbook => :logbook
+    :char('q') => :quit
+    else => :move(try arrows.direction_of(key))
   }
 }
 
@@ -41,30 +49,24 @@ fn browse(edit desk: Desk, has_logbook: Bool) -> Request? {
   }
 
   look.key_hints([("arrows", "move")] + actions + [("?", "help"), ("q", "quit")])
-  for direction in Direction.all {
-    if arrows.is_pressed(direction) { desk.move(direction) }
-  }
+  cell_text.begin(edit desk, key => command_for(:char(key), has_logbook) is none)
 
-  if ui.is_pressed(:enter) { desk.start_typing() }
-  if ui.is_pressed(:char('a')) { desk.start_accusing() }
-  if ui.is_pressed(:char('q')) { ui.quit() }
-  if has_logbook and ui.is_pressed(:char('r')) { return :logbook }
+  var request: Request? = none
+  ui.on_event(event => {
+    :key(key, :plain) = event else return false
+    command = command_for(key, has_logbook) else return false
+    match command {
+      :move(direction) => desk.move(direction)
+      :open_cell => desk.start_typing()
+      :accuse => desk.start_accusing()
+      :logbook => request = :logbook
+      :quit => ui.quit()
+    }
 
-  // Rule 15: on an input, any key that the sheet hasn't taken above begins the text. Elsewhere,
-  // only what looks like a number gets a refusal.
-  is_on_input = desk.round.puzzle.sheet.input_at(desk.cursor) is not none
-  read_typing(edit desk, key => is_on_input or key is '0'..='9' | '-' | '.' | ',')
-  none
-}
+    true
+  })
 
-fn type_number(edit desk: Desk) -> Request? {
-  look.key_hints([("0-9", "type a number"), ("Enter", "spend an edit"), ("Esc", "cancel")])
-  read_typing(edit desk, _ => true)
-
-  // Some terminals send Ctrl-H for Backspace.
-  if ui.is_pressed(:backspace) or ui.is_pressed(:char('h'), mods: :ctrl) { desk.erase_char() }
-  if ui.is_pressed(:escape) { desk.cancel() }
-  if ui.is_pressed(:enter) { :enter_number } else { none }
+  request
 }
 
 // The choices go below the notebook, so that the evidence stays in view.
@@ -88,18 +90,6 @@ fn name_the_fault(edit desk: Desk, chosen: Fault) -> Request? {
   if ui.is_pressed(:enter) { :accuse(Answer { at: desk.cursor, fault: chosen }) } else { none }
 }
 
-fn read_typing(edit desk: Desk, is_wanted: fn(Char) -> Bool) {
-  ui.on_event(event => {
-    match event {
-      :key(:char(key), :plain) if is_wanted(key) => desk.add_text("{key}")
-      :paste(text) => desk.add_text(text.trim_end_chars(line_breaks))
-      else => return false
-    }
-
-    true
-  })
-}
-
 // Describes the cell under the cursor. For a total, that's what it should do, and never its
 // formula.
 fn formula_bar(desk: Desk) -> List<Run> {
@@ -119,15 +109,7 @@ fn formula_bar(desk: Desk) -> List<Run> {
 
 fn draw_cell(desk: Desk, at: Address) -> Cell {
   is_selected = at == desk.cursor
-  if is_selected and desk.task is :typing(typed) {
-    in_view = if typed.size > typing_width {
-      "…{typed.last_bytes(typing_width - 1)}"
-    } else {
-      typed
-    }
-
-    return Cell { run: run("{one_column_each(in_view)}_", Style { ..look.moved, reverse: true }) }
-  }
+  if is_selected and desk.task is :typing(typed) { return cell_text.draw(typed) }
 
   round = desk.round
   sheet = round.puzzle.sheet
@@ -146,18 +128,6 @@ fn draw_cell(desk: Desk, at: Address) -> Cell {
     run: run(unit.format(number), Style { ..style, reverse: is_selected }),
     mark: if number > before { "▲" } else if number < before { "▼" } else { " " },
   }
-}
-
-// The grid gives a character one column, so one that would take more or less gets a stand-in.
-fn one_column_each(text: Str) -> Text {
-  var shown = ""
-  for char in text.chars {
-    // It's measured between two others, since it may join either.
-    fits = not char.is_unsafe_to_print() and tui.display_width("x{char}x") == 3
-    shown.push_char(if fits { char } else if char is '\t' | '\n' | '\r' { ' ' } else { '?' })
-  }
-
-  shown
 }
 
 // Rule 8: the formula bar and the cells are drawn from what the player may know, and nothing else.

@@ -14,7 +14,7 @@ pub fn show(edit app: App) {
     return
   }
 
-  if ui.is_pressed(:char('?')) { app.is_briefing = true }
+  if ui.is_pressed(:char(briefing.key)) { app.is_briefing = true }
   if edit app.trainee is some(trainee) and trainee.logbook is :listing {
     request = logbook_view.show(trainee.file.record, edit trainee.selection) else return
     match request {
