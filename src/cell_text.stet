@@ -1,23 +1,25 @@
 // A cell's text: which keys and pastes go in it, and how it's drawn.
 import extra/term_ui as ui
-import extra/tui { Style }
+import extra/tui { Event, Style }
 import ./briefing
 import ./desk { Desk }
 import ./grid { Cell }
 import ./look { run }
 
-// Opens the cell under the cursor with a paste, or with a key that the sheet has no use for.
-pub fn begin(edit desk: Desk, is_free: fn(Char) -> Bool) {
-  // Rule 15: on an input, any such key begins the text. Elsewhere, only what looks like a number
-  // gets a refusal.
+// Offers the cell under the cursor an event that the sheet has no use for. Returns whether it was
+// taken.
+pub fn begin(edit desk: Desk, event: Event) -> Bool {
+  // Rule 15: on an input, any key begins the text. Elsewhere, only a paste or what looks like a
+  // number gets a refusal.
   is_on_input = desk.round.puzzle.sheet.input_at(desk.cursor) is not none
-  read_text(edit desk, key => is_free(key) and (is_on_input or key is '0'..='9' | '-' | '.' | ','))
+  may_be_number = event is :paste(_) | :key(:char('0'..='9' | '-' | '.' | ','), _)
+  (is_on_input or may_be_number) and add(edit desk, event)
 }
 
 // Handles the keys while a cell is open. Returns true when the player enters its text.
 pub fn type_in(edit desk: Desk) -> Bool {
   look.key_hints([("0-9", "type a number"), ("Enter", "spend an edit"), ("Esc", "cancel")])
-  read_text(edit desk, _ => true)
+  ui.on_event(event => add(edit desk, event))
 
   // Some terminals send Ctrl-H for Backspace.
   if ui.is_pressed(:backspace) or ui.is_pressed(:char('h'), mods: :ctrl) { desk.erase_char() }
@@ -28,17 +30,15 @@ pub fn type_in(edit desk: Desk) -> Bool {
 // A cell that's copied from a spreadsheet ends with one of these, or both.
 const line_breaks = ascii_set("\r\n")
 
-// The briefing's key is never text, even in the middle of typing.
-fn read_text(edit desk: Desk, is_wanted: fn(Char) -> Bool) {
-  ui.on_event(event => {
-    match event {
-      :key(:char(key), :plain) if key != briefing.key and is_wanted(key) => desk.add_text("{key}")
-      :paste(text) => desk.add_text(text.trim_end_chars(line_breaks))
-      else => return false
-    }
+// Returns false if the event isn't text. The briefing's key never is, even in the middle of typing.
+fn add(edit desk: Desk, event: Event) -> Bool {
+  match event {
+    :key(:char(key), :plain) if key != briefing.key => desk.add_text("{key}")
+    :paste(text) => desk.add_text(text.trim_end_chars(line_breaks))
+    else => return false
+  }
 
-    true
-  })
+  true
 }
 
 // A cell shows only the end of a text that has more bytes than this.

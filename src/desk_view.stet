@@ -1,6 +1,6 @@
 // The screen on which a round is played.
 import extra/term_ui as ui
-import extra/tui { Key, Run, Style }
+import extra/tui { Event, Run, Style }
 import ./arrows { Direction }
 import ./cell_text
 import ./desk { Desk }
@@ -30,7 +30,8 @@ pub fn show(edit desk: Desk, has_logbook: Bool) -> Request? {
 // The sheet's own keys, which never begin a cell's text.
 type Command = move(Direction) | open_cell | accuse | logbook | quit
 
-fn command_for(key: Key, has_logbook: Bool) -> Command? {
+fn command_for(event: Event, has_logbook: Bool) -> Command? {
+  :key(key, :plain) = event else return none
   match key {
     :enter => :open_cell
     :char('a') => :accuse
@@ -49,12 +50,10 @@ fn browse(edit desk: Desk, has_logbook: Bool) -> Request? {
   }
 
   look.key_hints([("arrows", "move")] + actions + [("?", "help"), ("q", "quit")])
-  cell_text.begin(edit desk, key => command_for(:char(key), has_logbook) is none)
 
   var request: Request? = none
   ui.on_event(event => {
-    :key(key, :plain) = event else return false
-    command = command_for(key, has_logbook) else return false
+    command = command_for(event, has_logbook) else return cell_text.begin(edit desk, event)
     match command {
       :move(direction) => desk.move(direction)
       :open_cell => desk.start_typing()
