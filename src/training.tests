@@ -15,6 +15,21 @@ const counts_of_three: List<Text> = [
   "wrong sign 0 0 0",
 ]
 
+test "the first round in README.md goes as it's shown" with scenarios {
+  scenarios.run(main.main, autostart: false, () => {
+    game = start("3")
+    expect screen(game)[1].starts_with("B2 ") and screen(game)[4] == "2 Grips 9 $11 $99"
+    press(game, "14\r")
+    expect screen(game)[4] == "2 Grips 14▲ $11 $99"
+    press(game, "\x1b[C21\r")
+    expect screen(game)[4] == "2 Grips 14 $21▲ $189▲" and screen(game)[5].contains(" 9 ")
+    press(game, "\x1b[Ca3\r")
+    expect shows(game, "Case closed!")
+    stop(game)
+    expect rounds() == ["3,order form,closed,2,8,1,2,wrong row"]
+  })
+}
+
 test "each round goes in its review, the report, the score and the logbook" with scenarios {
   scenarios.run(main.main, autostart: false, () => {
     game = start("3")
